@@ -1,0 +1,3 @@
+# ballotorder
+
+A Stet package that orders the candidates on a ballot by a randomly drawn alphabet.
