@@ -6,8 +6,11 @@ must be proved
 must only panic explicitly
 
 import ./src/alphabet
+import ./src/key
 
 pub type Letter = alphabet.Letter
 pub type Alphabet = alphabet.Alphabet
 pub type AlphabetError = alphabet.AlphabetError
 pub type Miscount = alphabet.Miscount
+pub type Key = key.Key
+pub type KeyError = key.KeyError

@@ -1,0 +1,61 @@
+// A name's collation letters, split into parts at its hyphens.
+
+import ./alphabet { Letter, describe, to_letter }
+
+// A key has no parts if the name is empty, as some people's given names are.
+pub type Key { pub readonly parts: List<List<Letter>> }
+  claim every part in @parts { part.size > 0 }
+
+Key is Shown {
+  fn text(self) -> Text {
+    @parts.map(part => part.map(letter => "{letter}").join("")).join("-")
+  }
+}
+
+pub type KeyError = not_a_letter(Char) | stray_hyphen
+
+KeyError is Shown {
+  fn text(self) -> Text {
+    match self {
+      :not_a_letter(found) => "{describe(found)} isn't a hyphen or a letter from A to Z"
+      :stray_hyphen => "a hyphen needs a letter on each side"
+    }
+  }
+}
+
+// Reads letters from A to Z, in either case, and hyphens. Anything else is refused, since skipping
+// it would overrule the local rules that the caller's lookup is meant to apply.
+pub fn Key.new(spelling: Str) -> Key fails KeyError {
+  claim succeeds == is_well_formed(spelling.char_list())
+  claim if succeeds { result.spells(spelling.char_list()) }
+
+  characters = spelling.char_list()
+  if characters.is_empty() { return Key { parts: [] } }
+  if characters.first_where(c => c != '-' and to_letter(c) is none) is some(found) {
+    fail :not_a_letter(found)
+  }
+
+  // An empty part would sort before every letter, and so move the name up the ballot.
+  pieces = characters.split_where(c => c == '-')
+  if pieces.any(piece => piece.is_empty()) { fail :stray_hyphen }
+  Key {
+    parts: pieces.map(piece => piece.map(c => to_letter(c) else panic("it was checked above"))),
+  }
+}
+
+spec fn pieces_of(characters: [Char]) -> List<List<Char>> {
+  if characters.is_empty() { [] } else { characters.split_where(c => c == '-') }
+}
+
+pub spec fn is_well_formed(characters: [Char]) -> Bool {
+  (every c in characters { c is 'A'..='Z' | 'a'..='z' | '-' })
+    and every piece in pieces_of(characters) { piece.size > 0 }
+}
+
+// Whether the key's parts are exactly the pieces between the hyphens, in capitals.
+pub spec fn Key.spells(self, characters: [Char]) -> Bool {
+  pieces = pieces_of(characters)
+  @parts.size == pieces.size and every i, part in @parts {
+    part.size == pieces[i].size and every j, letter in part { letter == pieces[i][j].upper_ascii() }
+  }
+}

@@ -1,0 +1,17 @@
+test "a key is in capitals, and is split at its hyphens" {
+  key = Key("Li-wu")
+  expect key.parts == [['L', 'I'], ['W', 'U']]
+  expect "{key}" == "LI-WU"
+}
+
+test "an empty name has no parts" { expect Key("").parts.is_empty() }
+
+test "what the lookup should have dealt with is refused" {
+  expect Key("de la Cruz") fails :not_a_letter(' ')
+  expect Key("Núñez") fails :not_a_letter('ú')
+  expect Key("O'Neil") fails :not_a_letter('\'')
+}
+
+test "a hyphen needs a letter on each side" {
+  expect Key(each("-", "-Li", "Li-", "Li--Wu")) fails :stray_hyphen
+}
