@@ -6,6 +6,7 @@ must be proved
 must only panic explicitly
 
 import ./src/alphabet
+import ./src/comparison
 import ./src/key
 
 pub type Letter = alphabet.Letter
@@ -14,3 +15,4 @@ pub type AlphabetError = alphabet.AlphabetError
 pub type Miscount = alphabet.Miscount
 pub type Key = key.Key
 pub type KeyError = key.KeyError
+pub type Position = comparison.Position
