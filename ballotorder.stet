@@ -7,6 +7,7 @@ must only panic explicitly
 
 import ./src/alphabet
 import ./src/comparison
+import ./src/entry
 import ./src/key
 
 pub type Letter = alphabet.Letter
@@ -16,3 +17,7 @@ pub type Miscount = alphabet.Miscount
 pub type Key = key.Key
 pub type KeyError = key.KeyError
 pub type Position = comparison.Position
+pub type Candidate = entry.Candidate
+pub type Entry = entry.Entry
+pub type Field = entry.Field
+pub type NameError = entry.NameError

@@ -21,7 +21,7 @@ test "a tie on one letter falls through to the next" {
 
 test "a prefix comes first, even before the first letter that was drawn" {
   expect decided_at("Mille", "Miller") == (1, 6)
-  expect decided_at("", "Ruiz") == (1, 1)
+  expect precedes(Alphabet(draw), Key.empty(), Key("Ruiz"))
 }
 
 test "hyphenated names compare part by part" {

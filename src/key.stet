@@ -2,7 +2,6 @@
 
 import ./alphabet { Letter, describe, to_letter }
 
-// A key has no parts if the name is empty, as some people's given names are.
 pub type Key { pub readonly parts: List<List<Letter>> }
   claim every part in @parts { part.size > 0 }
 
@@ -12,11 +11,12 @@ Key is Shown {
   }
 }
 
-pub type KeyError = not_a_letter(Char) | stray_hyphen
+pub type KeyError = no_letters | not_a_letter(Char) | stray_hyphen
 
 KeyError is Shown {
   fn text(self) -> Text {
     match self {
+      :no_letters => "it has no letters"
       :not_a_letter(found) => "{describe(found)} isn't a hyphen or a letter from A to Z"
       :stray_hyphen => "a hyphen needs a letter on each side"
     }
@@ -30,7 +30,7 @@ pub fn Key.new(spelling: Str) -> Key fails KeyError {
   claim if succeeds { result.spells(spelling.char_list()) }
 
   characters = spelling.char_list()
-  if characters.is_empty() { return Key { parts: [] } }
+  if characters.is_empty() { fail :no_letters }
   if characters.first_where(c => c != '-' and to_letter(c) is none) is some(found) {
     fail :not_a_letter(found)
   }
@@ -43,9 +43,10 @@ pub fn Key.new(spelling: Str) -> Key fails KeyError {
   }
 }
 
-spec fn pieces_of(characters: [Char]) -> List<List<Char>> {
-  if characters.is_empty() { [] } else { characters.split_where(c => c == '-') }
-}
+// The key for the given names of someone who has none.
+pub fn Key.empty() -> Key { Key { parts: [] } }
+
+spec fn pieces_of(characters: [Char]) -> List<List<Char>> { characters.split_where(c => c == '-') }
 
 pub spec fn is_well_formed(characters: [Char]) -> Bool {
   (every c in characters { c is 'A'..='Z' | 'a'..='z' | '-' })

@@ -4,7 +4,7 @@ test "a key is in capitals, and is split at its hyphens" {
   expect "{key}" == "LI-WU"
 }
 
-test "an empty name has no parts" { expect Key("").parts.is_empty() }
+test "a spelling with no letters is refused" { expect Key("") fails :no_letters }
 
 test "what the lookup should have dealt with is refused" {
   expect Key("de la Cruz") fails :not_a_letter(' ')

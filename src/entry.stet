@@ -1,0 +1,75 @@
+// A candidate, and the keys that the caller's lookups give their names.
+
+import ./key { Key, KeyError, is_well_formed }
+
+pub data Candidate { surname: Text, given_names: Text = "" }
+
+// The index is the candidate's place in the caller's list, counted from 0.
+pub data Entry { index: Size, candidate: Candidate, surname_key: Key, given_key: Key }
+
+pub table Field | label: Str {
+  surname       | "surname"
+  given_names   | "given names"
+}
+
+// A lookup turned a candidate's name into a spelling that can't be used as a key.
+pub data NameError { index: Size, field: Field, name: Text, spelling: Text, problem: KeyError }
+
+NameError is Shown {
+  fn text(self) -> Text {
+    "the lookup spells the {@field.label} \"{@name}\" of candidate {@index + 1} as \"{@spelling}\", "
+      + "but {@problem}"
+  }
+}
+
+// Looks up a candidate's names. Given names that are blank aren't looked up.
+pub fn collate<E>(
+  index: Size,
+  candidate: Candidate,
+  surname_lookup: readonly fn(Str) -> Text fails E,
+  given_lookup: readonly fn(Str) -> Text fails E,
+) -> Entry fails NameError | E {
+  claim if succeeds { result.index == index and result.candidate == candidate }
+  claim if succeeds { result.is_collated(surname_lookup, given_lookup) }
+  claim if can_collate(candidate, surname_lookup, given_lookup) { succeeds }
+
+  surname_key = to_key(index, :surname, candidate.surname, surname_lookup(candidate.surname))
+  given_key = if candidate.given_names.is_blank() {
+    Key.empty()
+  } else {
+    to_key(index, :given_names, candidate.given_names, given_lookup(candidate.given_names))
+  }
+
+  Entry { index, candidate, surname_key, given_key }
+}
+
+fn to_key(index: Size, field: Field, name: Str, spelling: Str) -> Key fails NameError {
+  claim succeeds == is_well_formed(spelling.char_list())
+  claim if succeeds { result.spells(spelling.char_list()) }
+
+  Key(spelling) catch problem { fail NameError { index, field, name, spelling, problem } }
+}
+
+// Whether the keys spell what the lookups return for this candidate's names.
+pub spec fn Entry.is_collated<E>(
+  self,
+  surname_lookup: fn(Str) -> Text fails E,
+  given_lookup: fn(Str) -> Text fails E,
+) -> Bool {
+  (surname_lookup(@candidate.surname) returns surname and @surname_key.spells(surname.char_list()))
+    and if @candidate.given_names.is_blank() {
+      @given_key.parts.is_empty()
+    } else {
+      given_lookup(@candidate.given_names) returns given and @given_key.spells(given.char_list())
+    }
+}
+
+pub spec fn can_collate<E>(
+  candidate: Candidate,
+  surname_lookup: fn(Str) -> Text fails E,
+  given_lookup: fn(Str) -> Text fails E,
+) -> Bool {
+  (surname_lookup(candidate.surname) returns surname and is_well_formed(surname.char_list()))
+    and (candidate.given_names.is_blank()
+      or given_lookup(candidate.given_names) returns given and is_well_formed(given.char_list()))
+}
