@@ -6,6 +6,7 @@ must be proved
 must only panic explicitly
 
 import ./src/alphabet
+import ./src/ballot
 import ./src/comparison
 import ./src/entry
 import ./src/key
@@ -21,3 +22,4 @@ pub type Candidate = entry.Candidate
 pub type Entry = entry.Entry
 pub type Field = entry.Field
 pub type NameError = entry.NameError
+pub type Ballot = ballot.Ballot

@@ -69,6 +69,8 @@ pub spec fn part_is_before(alphabet: Alphabet, a: [Letter], b: [Letter]) -> Bool
 
 // After the parts that they share, either a has ended or its next part comes first.
 pub spec fn key_is_before(alphabet: Alphabet, a: Key, b: Key) -> Bool {
+  opaque
+
   any i in 0..b.parts.size {
     agree_up_to(a.parts, b.parts, i)
       and (i == a.parts.size or part_is_before(alphabet, a.parts[i], b.parts[i]))
@@ -94,7 +96,11 @@ spec fn agree_up_to<T: Exact>(a: [T], b: [T], size: Int) -> Bool {
 
 // Any two different keys have an order, and only one, and the order never goes round in a circle.
 pub proof fn keys_are_totally_ordered(alphabet: Alphabet, a: Key, b: Key, c: Key) {
-  claim not (precedes(alphabet, a, b) and precedes(alphabet, b, a))
-  claim precedes(alphabet, a, b) or precedes(alphabet, b, a) or a.parts == b.parts
-  claim if precedes(alphabet, a, b) and precedes(alphabet, b, c) { precedes(alphabet, a, c) }
+  claim not (key_is_before(alphabet, a, b) and key_is_before(alphabet, b, a))
+  claim key_is_before(alphabet, a, b) or key_is_before(alphabet, b, a) or a == b
+  claim if key_is_before(alphabet, a, b) and key_is_before(alphabet, b, c) {
+    key_is_before(alphabet, a, c)
+  }
+
+  prove precedes(alphabet, a, b) or precedes(alphabet, b, a) or a == b
 }

@@ -1,0 +1,124 @@
+// The candidates in ballot order.
+
+import ./alphabet { Alphabet }
+import ./comparison { key_is_before, keys_are_totally_ordered, precedes }
+import ./entry { Candidate, Entry, NameError, can_collate, collate }
+
+pub type Ballot { pub readonly alphabet: Alphabet, pub readonly entries: List<Entry> }
+  claim every j in 0..@entries.size {
+    every i in 0..j { belongs_above(@alphabet, @entries[i], @entries[j]) }
+  }
+
+// Puts the candidates in ballot order. Each lookup turns a name into its collation letters, which
+// are A to Z in either case, with a hyphen between parts. It's called once for each name, and any
+// failure of its own is passed on.
+pub fn Ballot.new<E>(
+  alphabet: Alphabet,
+  candidates: [Candidate],
+  surname_lookup: readonly fn(Str) -> Text fails E,
+  given_lookup: readonly fn(Str) -> Text fails E,
+) -> Ballot fails NameError | E {
+  claim if every candidate in candidates { can_collate(candidate, surname_lookup, given_lookup) } {
+    succeeds
+  }
+
+  claim if succeeds { result.alphabet == alphabet }
+  claim if succeeds {
+    is_permutation(result.entries.map(entry => entry.candidate), candidates)
+  }
+
+  claim if succeeds {
+    every entry in result.entries {
+      candidates.get(entry.index) == entry.candidate
+        and entry.is_collated(surname_lookup, given_lookup)
+    }
+  }
+
+  var entries = List<Entry>()
+  for index, candidate in candidates {
+    invariant entries.size == index
+    invariant every i, entry in entries {
+      entry.index == i
+        and entry.candidate == candidates[i]
+        and entry.is_collated(surname_lookup, given_lookup)
+    }
+
+    entries.push(collate(index, candidate, surname_lookup, given_lookup))
+  }
+
+  arrange(alphabet, entries)
+}
+
+fn arrange(alphabet: Alphabet, take entries: List<Entry>) -> Ballot {
+  proved require entries.all_distinct(entry => entry.index)
+
+  claim result.alphabet == alphabet and is_permutation(result.entries, old entries)
+
+  prove is_strict_weak_order(entries, (a, b) => belongs_above(alphabet, a, b))
+  prove is_strict_weak_order(entries, (a, b) => goes_above(alphabet, a, b))
+  entries.sort_with((a, b) => goes_above(alphabet, a, b))
+  prove entries.sorted((a, b) => belongs_above(alphabet, a, b))
+  prove entries.all_distinct(entry => entry.index)
+  Ballot { alphabet, entries }
+}
+
+fn goes_above(alphabet: Alphabet, a: Entry, b: Entry) -> Bool {
+  claim result == belongs_above(alphabet, a, b)
+
+  if a.surname_key != b.surname_key { return precedes(alphabet, a.surname_key, b.surname_key) }
+  if a.given_key != b.given_key { return precedes(alphabet, a.given_key, b.given_key) }
+  a.index < b.index
+}
+
+// Surnames decide, then given names, and only then the order in which the candidates were entered.
+pub spec fn belongs_above(alphabet: Alphabet, a: Entry, b: Entry) -> Bool {
+  opaque
+
+  key_is_before(alphabet, a.surname_key, b.surname_key)
+    or a.surname_key == b.surname_key and key_is_before(alphabet, a.given_key, b.given_key)
+    or a.surname_key == b.surname_key and a.given_key == b.given_key and a.index < b.index
+}
+
+spec fn have_same_keys(a: Entry, b: Entry) -> Bool {
+  a.surname_key == b.surname_key and a.given_key == b.given_key
+}
+
+// Two people whose names don't tie are in the same order on every ballot that has the same draw,
+// whoever was entered first and whoever else is running.
+pub proof fn entering_first_gains_nothing(
+  one: Ballot,
+  other: Ballot,
+  a: Size,
+  b: Size,
+  c: Size,
+  d: Size,
+) {
+  require one.alphabet == other.alphabet
+  require a < b < one.entries.size, c < other.entries.size, d < other.entries.size
+  require have_same_keys(one.entries[a], other.entries[c])
+  require have_same_keys(one.entries[b], other.entries[d])
+  require not have_same_keys(one.entries[a], one.entries[b])
+
+  claim c < d
+}
+
+proof fn one_belongs_above(alphabet: Alphabet, a: Entry, b: Entry) {
+  about belongs_above(alphabet, a, b)
+
+  claim not (belongs_above(alphabet, a, b) and belongs_above(alphabet, b, a))
+  claim belongs_above(alphabet, a, b) or belongs_above(alphabet, b, a) or a.index == b.index
+
+  keys_are_totally_ordered(alphabet, a.surname_key, b.surname_key, a.surname_key)
+  keys_are_totally_ordered(alphabet, a.given_key, b.given_key, a.given_key)
+}
+
+proof fn any_entry_fits_in(alphabet: Alphabet, a: Entry, b: Entry, c: Entry) {
+  about belongs_above(alphabet, a, c), belongs_above(alphabet, a, b)
+
+  claim if belongs_above(alphabet, a, c) {
+    belongs_above(alphabet, a, b) or belongs_above(alphabet, b, c)
+  }
+
+  keys_are_totally_ordered(alphabet, b.surname_key, a.surname_key, c.surname_key)
+  keys_are_totally_ordered(alphabet, b.given_key, a.given_key, c.given_key)
+}
