@@ -10,6 +10,7 @@ import ./src/ballot
 import ./src/comparison
 import ./src/entry
 import ./src/key
+import ./src/pair
 
 pub type Letter = alphabet.Letter
 pub type Alphabet = alphabet.Alphabet
@@ -23,3 +24,5 @@ pub type Entry = entry.Entry
 pub type Field = entry.Field
 pub type NameError = entry.NameError
 pub type Ballot = ballot.Ballot
+pub type Pair = pair.Pair
+pub type Decision = pair.Decision

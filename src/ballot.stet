@@ -3,6 +3,7 @@
 import ./alphabet { Alphabet }
 import ./comparison { key_is_before, keys_are_totally_ordered, precedes }
 import ./entry { Candidate, Entry, NameError, can_collate, collate }
+import ./pair { Pair }
 
 pub type Ballot { pub readonly alphabet: Alphabet, pub readonly entries: List<Entry> }
   claim every j in 0..@entries.size {
@@ -47,6 +48,25 @@ pub fn Ballot.new<E>(
   }
 
   arrange(alphabet, entries)
+}
+
+// Returns each two neighbors on the ballot, from the top down, with what decided between them.
+pub fn Ballot.pairs(self) -> List<Pair> {
+  claim result.size == max(@entries.size - 1, 0)
+  claim every i, pair in result {
+    pair.above == @entries[i] and pair.below == @entries[i + 1] and pair.is_justified(@alphabet)
+  }
+
+  var pairs = List<Pair>()
+  for i in 1..@entries.size { pairs.push(Pair(@entries[i - 1], @entries[i])) }
+  pairs
+}
+
+// Returns the pairs whose surnames tie exactly, whether or not their given names settled it.
+pub fn Ballot.ties(self) -> List<Pair> {
+  claim result == @pairs().filter(pair => pair.above.surname_key == pair.below.surname_key)
+
+  @pairs().filter(pair => pair.decision is not :surname(_))
 }
 
 fn arrange(alphabet: Alphabet, take entries: List<Entry>) -> Ballot {
@@ -100,6 +120,19 @@ pub proof fn entering_first_gains_nothing(
   require not have_same_keys(one.entries[a], one.entries[b])
 
   claim c < d
+}
+
+// A tie can't hide behind a third name: everyone between two candidates with the same surname has
+// it too, so they're all linked by pairs that are reported. The same goes for whole names.
+pub proof fn tied_candidates_are_adjacent(ballot: Ballot, a: Size, b: Size, c: Size) {
+  require a < b < c < ballot.entries.size
+
+  spec entries = ballot.entries
+  claim if entries[a].surname_key == entries[c].surname_key {
+    entries[b].surname_key == entries[a].surname_key
+  }
+
+  claim if have_same_keys(entries[a], entries[c]) { have_same_keys(entries[a], entries[b]) }
 }
 
 proof fn one_belongs_above(alphabet: Alphabet, a: Entry, b: Entry) {

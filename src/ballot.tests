@@ -1,3 +1,5 @@
+import ./comparison { Position }
+
 const draw = "RWQOJMVAHBSGZXNTCIEKUPDYFL"
 
 fn as_written(name: Str) -> Text { name }
@@ -65,4 +67,28 @@ test "the first name that can't be used is reported" {
     field: :given_names,
     ..,
   }
+}
+
+test "each pair of neighbors has the position that decided it" {
+  ballot = ballot_of(["Mille-Roy", "Miller", "Ruiz", "Mille"])
+  expect ballot.pairs().map(pair => (pair.above.index, pair.below.index, pair.decision)) == [
+    (2, 3, :surname(Position { part: 1, letter: 1 })),
+    (3, 0, :surname(Position { part: 2, letter: 1 })),
+    (0, 1, :surname(Position { part: 1, letter: 6 })),
+  ]
+
+  expect ballot.ties().is_empty()
+}
+
+test "every tie is reported, whether or not given names settle it" {
+  ballot = ballot_of(["Lee, Ann", "Ruiz, Ann", "Lee, Amy", "LEE, ANN", "Ward", "Ward"])
+  expect ballot.ties().map(pair => (pair.above.index, pair.below.index, pair.decision)) == [
+    (4, 5, :unresolved),
+    (2, 0, :given_names(Position { part: 1, letter: 2 })),
+    (0, 3, :unresolved),
+  ]
+}
+
+test "a ballot with one candidate or none has no pairs" {
+  expect ballot_of(["Lee"]).pairs().is_empty() and ballot_of([]).pairs().is_empty()
 }

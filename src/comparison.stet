@@ -86,6 +86,16 @@ pub spec fn first_differ_at(a: Key, b: Key, position: Position) -> Bool {
     and part_of(a, part).get(letter) != part_of(b, part).get(letter)
 }
 
+// What anyone at a hearing can check: the keys first differ at this position, where b has a letter,
+// and a has either none or one that was drawn earlier.
+pub spec fn is_decided_at(alphabet: Alphabet, a: Key, b: Key, position: Position) -> Bool {
+  ours = part_of(a, position.part - 1).get(position.letter - 1)
+  theirs = part_of(b, position.part - 1).get(position.letter - 1)
+  first_differ_at(a, b, position)
+    and theirs is some(later)
+    and if ours is some(earlier) { is_drawn_before(alphabet, earlier, later) }
+}
+
 spec fn part_of(key: Key, index: Int) -> [Letter] {
   if 0 <= index < key.parts.size { key.parts[index] } else { [] }
 }
