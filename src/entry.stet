@@ -4,6 +4,12 @@ import ./key { Key, KeyError, is_well_formed }
 
 pub data Candidate { surname: Text, given_names: Text = "" }
 
+Candidate is Shown {
+  fn text(self) -> Text {
+    if @given_names.is_blank() { @surname } else { "{@given_names} {@surname}" }
+  }
+}
+
 // The index is the candidate's place in the caller's list, counted from 0.
 pub data Entry { index: Size, candidate: Candidate, surname_key: Key, given_key: Key }
 

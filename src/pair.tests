@@ -1,0 +1,46 @@
+import ./ballot { Ballot }
+import ./entry { Candidate }
+
+// Explains the order of two candidates, who are each written as "Surname" or "Surname, Given".
+fn explanation(one: Str, other: Str) -> Text {
+  candidates = [one, other].map(name => {
+    (surname, given_names) = name.cut_text(", ")
+    Candidate { surname, given_names: given_names else "" }
+  })
+
+  ballot = Ballot(Alphabet("RWQOJMVAHBSGZXNTCIEKUPDYFL"), candidates, name => name, name => name)
+  "{ballot.pairs()[0]}"
+}
+
+test "an explanation names the letters that decided" {
+  expect explanation("Martel, Eva", "Martin, Ana")
+    == "Ana Martin is above Eva Martel: MARTIN and MARTEL first differ at letter 5, "
+      + "where I was drawn before E."
+}
+
+test "an explanation says when a name is a prefix" {
+  expect explanation("Miller", "Mille")
+    == "Mille is above Miller: MILLE and MILLER first differ at letter 6, where MILLE has ended."
+}
+
+test "an explanation of a hyphenated name says which part decided" {
+  expect explanation("Li-Lee", "Li-Wu")
+    == "Li-Wu is above Li-Lee: LI-WU and LI-LEE first differ at letter 1 of part 2, "
+      + "where W was drawn before L."
+  expect explanation("Li-Wu", "Li")
+    == "Li is above Li-Wu: LI and LI-WU first differ at letter 1 of part 2, where LI has ended."
+  expect explanation("Liwu", "Li-Wu")
+    == "Li-Wu is above Liwu: LI-WU and LIWU first differ at letter 3 of part 1, "
+      + "where LI-WU has reached a hyphen."
+}
+
+test "an explanation of a tie says whether given names settled it" {
+  expect explanation("Lee, Ann", "Lee, Amy")
+    == "Amy Lee is above Ann Lee: their surnames tie as LEE, and the given names AMY and ANN "
+      + "first differ at letter 2, where M was drawn before N."
+  expect explanation("Lee, Rob", "Lee")
+    == "Lee is above Rob Lee: their surnames tie as LEE, and the first has no given names."
+  expect explanation("Lee, Ann", "LEE, ANN")
+    == "Ann Lee is above ANN LEE: their surnames tie as LEE, and given names don't settle it, "
+      + "so they're in the order they were entered."
+}
