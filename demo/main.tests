@@ -1,0 +1,28 @@
+import system { FakeLog, FakeStdout }
+
+test "the demo prints the ballot, its reasons and its ties" {
+  var stdout = FakeStdout.new()
+  code = with Console = edit stdout, Log = FakeLog.new() { main() }
+  expect code == 0
+  expect stdout.out.utf8_lossy() == """
+    1. Van O'Neil
+    2. John F. Smith
+    3. Ada Smith-Jones
+    4. Paul Smithson
+    5. Inés Núñez
+    6. José Cruz
+    7. María de la Cruz
+
+    Why:
+    Van O'Neil is above John F. Smith: ONEIL and SMITH first differ at letter 1, where O was drawn before S.
+    John F. Smith is above Ada Smith-Jones: SMITH and SMITH-JONES first differ at letter 1 of part 2, where SMITH has ended.
+    Ada Smith-Jones is above Paul Smithson: SMITH-JONES and SMITHSON first differ at letter 6 of part 1, where SMITH-JONES has reached a hyphen.
+    Paul Smithson is above Inés Núñez: SMITHSON and NUNEZ first differ at letter 1, where S was drawn before N.
+    Inés Núñez is above José Cruz: NUNEZ and CRUZ first differ at letter 1, where N was drawn before C.
+    José Cruz is above María de la Cruz: their surnames tie as CRUZ, and the given names JOSE and MARIA first differ at letter 1, where J was drawn before M.
+
+    Ties:
+    José Cruz and María de la Cruz: settled by given names
+
+    """
+}
