@@ -12,3 +12,8 @@
 4. Given names count only when the surnames tie exactly, and every tie is reported.
 5. The position that's reported for two neighbors is the one that really decided between them.
 6. Nobody gains a place by being entered earlier, unless both of their names tie.
+
+## Other rules
+- Given names that are blank aren't looked up, and that candidate goes above the others with the same surname.
+- All other given names are looked up, even where no surnames tie, so a name that a lookup can't handle is found whoever else is running.
+- A `NameError`'s `index` counts from 0, as an entry's does, but its message counts candidates from 1.

@@ -135,6 +135,7 @@ pub proof fn tied_candidates_are_adjacent(ballot: Ballot, a: Size, b: Size, c: S
   claim if have_same_keys(entries[a], entries[c]) { have_same_keys(entries[a], entries[b]) }
 }
 
+// These two lemmas show that belongs_above is an order that a sort can follow.
 proof fn one_belongs_above(alphabet: Alphabet, a: Entry, b: Entry) {
   about belongs_above(alphabet, a, b)
 
