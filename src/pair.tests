@@ -34,6 +34,12 @@ test "an explanation of a hyphenated name says which part decided" {
       + "where LI-WU has reached a hyphen."
 }
 
+test "a hyphenated name that runs out in its last part has ended" {
+  expect explanation("Li-Wur", "Li-Wu")
+    == "Li-Wu is above Li-Wur: LI-WU and LI-WUR first differ at letter 3 of part 2, "
+      + "where LI-WU has ended."
+}
+
 test "an explanation of a tie says whether given names settled it" {
   expect explanation("Lee, Ann", "Lee, Amy")
     == "Amy Lee is above Ann Lee: their surnames tie as LEE, and the given names AMY and ANN "
@@ -43,4 +49,15 @@ test "an explanation of a tie says whether given names settled it" {
   expect explanation("Lee, Ann", "LEE, ANN")
     == "Ann Lee is above ANN LEE: their surnames tie as LEE, and given names don't settle it, "
       + "so they're in the order they were entered."
+}
+
+test "hyphenated given names are explained as surnames are" {
+  expect explanation("Lee, Ann", "Lee, Mary-Jo")
+    == "Mary-Jo Lee is above Ann Lee: their surnames tie as LEE, and the given names MARY-JO and "
+      + "ANN first differ at letter 1 of part 1, where M was drawn before A."
+}
+
+test "given names that are only white space are read out as none" {
+  expect explanation("Lee, Rob", "Lee, " + each(" ", "\t", "\u{a0}"))
+    == "Lee is above Rob Lee: their surnames tie as LEE, and the first has no given names."
 }

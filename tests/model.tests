@@ -42,6 +42,45 @@ fn model_decision(above: Candidate, below: Candidate) -> Decision {
   :unresolved
 }
 
+// Reads along both names as they're spelled, and says what's there when they first differ.
+fn model_difference(above: Str, below: Str) -> Text {
+  a = above.upper_ascii()
+  b = below.upper_ascii()
+  var at = 0
+  while a.get(at) == b.get(at) { at += 1 }
+
+  cause = if at == a.size {
+    "{a} has ended"
+  } else if a[at] == '-' {
+    "{a} has reached a hyphen"
+  } else {
+    "{Char(a[at])} was drawn before {Char(b[at])}"
+  }
+
+  position = model_position(a, b) else panic("the names differ")
+  part = if (a + b).has('-') { " of part {position.part}" } else { "" }
+  "{a} and {b} first differ at letter {position.letter}{part}, where {cause}"
+}
+
+fn model_name(candidate: Candidate) -> Text {
+  [candidate.given_names, candidate.surname].filter(name => not name.is_empty()).join(" ")
+}
+
+fn model_sentence(above: Candidate, below: Candidate) -> Text {
+  tie = "their surnames tie as {above.surname.upper_ascii()}"
+  reason = if not above.surname.equals_no_case_ascii(below.surname) {
+    model_difference(above.surname, below.surname)
+  } else if above.given_names.equals_no_case_ascii(below.given_names) {
+    "{tie}, and given names don't settle it, so they're in the order they were entered"
+  } else if above.given_names.is_empty() {
+    "{tie}, and the first has no given names"
+  } else {
+    "{tie}, and the given names {model_difference(above.given_names, below.given_names)}"
+  }
+
+  "{model_name(above)} is above {model_name(below)}: {reason}."
+}
+
 fn expect_as_in_model(draw: Str, candidates: [Candidate]) {
   order = List.filled_by(candidates.size, index => index).sorted_by(index => {
     (model_key(draw, candidates[index].surname), model_key(draw, candidates[index].given_names))
@@ -51,15 +90,16 @@ fn expect_as_in_model(draw: Str, candidates: [Candidate]) {
   expect ballot.entries.map(entry => (Int(entry.index), entry.candidate))
     == order.map(index => (index, candidates[index]))
 
-  var decisions = List<Decision>()
+  var decisions = List<Decision>(), sentences = List<Text>()
   for i in 1..order.size {
     decisions.push(model_decision(candidates[order[i - 1]], candidates[order[i]]))
+    sentences.push(model_sentence(candidates[order[i - 1]], candidates[order[i]]))
   }
 
   expect ballot.pairs().map(pair => pair.decision) == decisions
   expect ballot.ties().map(pair => pair.decision)
     == decisions.filter(each => each is not :surname(_))
-  expect ballot.pairs().all(pair => "{pair}".starts_with("{pair.above.candidate} is above "))
+  expect ballot.pairs().map(pair => "{pair}") == sentences
 }
 
 fn draw_from(seed: u16) -> Text {
@@ -105,6 +145,7 @@ test "every two short names compare as in the model, as surnames and as given na
 
   draw = each("ABCDEFGHIJKLMNOPQRSTUVWXYZ", "ZYXWVUTSRQPONMLKJIHGFEDCBA")
   for one in names {
+    expect_as_in_model(draw, [one, ""].map(name => Candidate { surname: "Lee", given_names: name }))
     for other in names {
       expect_as_in_model(draw, [Candidate { surname: one }, Candidate { surname: other }])
       expect_as_in_model(draw, [one, other].map(name => Candidate {
