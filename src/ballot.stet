@@ -58,7 +58,10 @@ pub fn Ballot.pairs(self) -> List<Pair> {
   }
 
   var pairs = List<Pair>()
-  for i in 1..@entries.size { pairs.push(Pair(@entries[i - 1], @entries[i])) }
+  for i in 1..@entries.size {
+    pairs.push(Pair(proof_only(@alphabet), @entries[i - 1], @entries[i]))
+  }
+
   pairs
 }
 

@@ -96,7 +96,12 @@ pub spec fn is_decided_at(alphabet: Alphabet, a: Key, b: Key, position: Position
     and if ours is some(earlier) { is_drawn_before(alphabet, earlier, later) }
 }
 
-spec fn part_of(key: Key, index: Int) -> [Letter] {
+// What `is_decided_at` says whatever the draw: the keys first differ here, and b has a letter here.
+pub spec fn gives_way_at(a: Key, b: Key, position: Position) -> Bool {
+  first_differ_at(a, b, position) and position.letter <= part_of(b, position.part - 1).size
+}
+
+pub spec fn part_of(key: Key, index: Int) -> [Letter] {
   if 0 <= index < key.parts.size { key.parts[index] } else { [] }
 }
 

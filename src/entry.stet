@@ -37,6 +37,10 @@ pub fn collate<E>(
 ) -> Entry fails NameError | E {
   claim if succeeds { result.index == index and result.candidate == candidate }
   claim if succeeds { result.is_collated(surname_lookup, given_lookup) }
+  claim if succeeds {
+    result.given_key.parts.is_empty() == candidate.given_names.is_blank()
+  }
+
   claim if can_collate(candidate, surname_lookup, given_lookup) { succeeds }
 
   surname_key = to_key(index, :surname, candidate.surname, surname_lookup(candidate.surname))

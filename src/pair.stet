@@ -1,7 +1,9 @@
 // Two neighbors on a ballot, and what decided between them.
 
 import ./alphabet { Alphabet }
-import ./comparison { Position, first_difference, is_decided_at, letter_at }
+import ./ballot { belongs_above }
+import ./comparison { Position, first_difference, gives_way_at, is_decided_at }
+import ./difference { Difference }
 import ./entry { Entry }
 import ./key { Key }
 
@@ -14,9 +16,19 @@ pub type Pair {
   pub readonly below: Entry,
   pub readonly decision: Decision,
 }
+  claim match @decision {
+    :surname(position) => gives_way_at(@above.surname_key, @below.surname_key, position)
+    :given_names(position) => gives_way_at(@above.given_key, @below.given_key, position)
+    :unresolved => true
+  }
+
+// What a pair's sentence says, apart from its wording.
+type Reason = surnames(Difference) | given_names(Difference) | no_given_names | order_of_entry
 
 // This is internal because a pair only makes sense if it comes from a ballot.
-internal fn Pair.new(take above: Entry, take below: Entry) -> Pair {
+internal fn Pair.new(alphabet: ProofOnly<Alphabet>, take above: Entry, take below: Entry) -> Pair {
+  proved require belongs_above(alphabet, above, below)
+
   decision: Decision = if first_difference(above.surname_key, below.surname_key) is some(position) {
     :surname(position)
   } else if first_difference(above.given_key, below.given_key) is some(position) {
@@ -32,13 +44,11 @@ internal fn Pair.new(take above: Entry, take below: Entry) -> Pair {
 Pair is Shown {
   fn text(self) -> Text {
     tie = "their surnames tie as {@above.surname_key}"
-    reason = match @decision {
-      :surname(position) => explain(@above.surname_key, @below.surname_key, position)
-      :given_names(_) if @above.given_key == Key.empty() =>
-        "{tie}, and the first has no given names"
-      :given_names(position) =>
-        "{tie}, and the given names {explain(@above.given_key, @below.given_key, position)}"
-      :unresolved =>
+    reason = match @reason() {
+      :surnames(difference) => "{difference}"
+      :given_names(difference) => "{tie}, and the given names {difference}"
+      :no_given_names => "{tie}, and the first has no given names"
+      :order_of_entry =>
         "{tie}, and given names don't settle it, so they're in the order they were entered"
     }
 
@@ -46,24 +56,18 @@ Pair is Shown {
   }
 }
 
-fn explain(above: Key, below: Key, position: Position) -> Text {
-  is_hyphenated = above.parts.size > 1 or below.parts.size > 1
-  place = if is_hyphenated {
-    "letter {position.letter} of part {position.part}"
-  } else {
-    "letter {position.letter}"
+fn Pair.reason(self) -> Reason {
+  // `Ballot.pairs` claims that each pair is justified, so no false reason is ever read out.
+  claim every alphabet: Alphabet {
+    if @is_justified(alphabet) { @bears_out(result, alphabet) }
   }
 
-  later = letter_at(below, position) else panic("a key that has ended comes first")
-  cause = if letter_at(above, position) is some(earlier) {
-    "{earlier} was drawn before {later}"
-  } else if position.part < above.parts.size {
-    "{above} has reached a hyphen"
-  } else {
-    "{above} has ended"
+  match @decision {
+    :surname(position) => :surnames(Difference(@above.surname_key, @below.surname_key, position))
+    :given_names(_) if @above.given_key == Key.empty() => :no_given_names
+    :given_names(position) => :given_names(Difference(@above.given_key, @below.given_key, position))
+    :unresolved => :order_of_entry
   }
-
-  "{above} and {below} first differ at {place}, where {cause}"
 }
 
 // Whether the decision is the true reason for this order.
@@ -74,6 +78,20 @@ pub spec fn Pair.is_justified(self, alphabet: Alphabet) -> Bool {
     :given_names(position) =>
       surnames_tie and is_decided_at(alphabet, @above.given_key, @below.given_key, position)
     :unresolved =>
+      surnames_tie and @above.given_key == @below.given_key and @above.index < @below.index
+  }
+}
+
+// Whether all that the reason says about these two candidates is true.
+spec fn Pair.bears_out(self, reason: Reason, alphabet: Alphabet) -> Bool {
+  surnames_tie = @above.surname_key == @below.surname_key
+  match reason {
+    :surnames(difference) => difference.is_true_of(@above.surname_key, @below.surname_key, alphabet)
+    :given_names(difference) =>
+      surnames_tie and difference.is_true_of(@above.given_key, @below.given_key, alphabet)
+    :no_given_names =>
+      surnames_tie and @above.given_key.parts.is_empty() and not @below.given_key.parts.is_empty()
+    :order_of_entry =>
       surnames_tie and @above.given_key == @below.given_key and @above.index < @below.index
   }
 }
