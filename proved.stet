@@ -1,6 +1,8 @@
 // This file is only here for its proof. A function that takes a lookup is proved for the lookups
 // that it's given, and two arbitrary tables stand for any lookups that answer consistently.
 
+must not panic
+
 import ./ballotorder { Alphabet, Ballot, Candidate }
 
 pub data NotListed {}
