@@ -41,11 +41,19 @@ pub fn Alphabet.new(drawn: Str) -> Alphabet fails AlphabetError {
   claim succeeds == (drawn.char_list().all(c => is_allowed(c)) and has_each_letter_once(entered))
   claim if succeeds { result.letters == entered }
   claim if fails :not_a_letter(found) { drawn.char_list().has(found) and not is_allowed(found) }
+  claim if drawn.char_list().first_where(c => not is_allowed(c)) is some(first) {
+    fails :not_a_letter(first)
+  }
+
   claim if fails :not_a_permutation(miscount) {
     every letter: Letter {
       miscount.missing.has(letter) == (entered.count_of(letter) == 0)
         and miscount.repeated.has(letter) == (entered.count_of(letter) > 1)
     }
+  }
+
+  claim if fails :not_a_permutation(miscount) {
+    is_from_a_to_z(miscount.missing) and is_from_a_to_z(miscount.repeated)
   }
 
   characters = drawn.char_list()
@@ -66,6 +74,7 @@ pub fn Alphabet.new(drawn: Str) -> Alphabet fails AlphabetError {
 // Returns the letters that pass a test, from A to Z.
 fn letters_where(passes: fn(Letter) -> Bool) -> List<Letter> {
   claim every letter: Letter { result.has(letter) == passes(letter) }
+  claim is_from_a_to_z(result)
 
   var found = List<Letter>()
   for code in 65..91 {
@@ -109,4 +118,9 @@ spec fn letters_in(characters: [Char]) -> [Letter] { characters.filter_map(to_le
 
 spec fn has_each_letter_once(letters: [Letter]) -> Bool {
   every letter: Letter { letters.count_of(letter) == 1 }
+}
+
+// Whether the letters are in the usual order, with none twice.
+spec fn is_from_a_to_z(letters: [Letter]) -> Bool {
+  every i in 1..letters.size { letters[i - 1] < letters[i] }
 }

@@ -43,3 +43,29 @@ test "a character that only looks like a letter is refused" {
   expect refusal(draw + "\u{1b}")
     == "the drawn alphabet has U+001B, which isn't a letter from A to Z"
 }
+
+test "the first character that isn't a letter is named" {
+  expect Alphabet(draw.replace("O", "0").replace("I", "1")) fails :not_a_letter('0')
+}
+
+test "a character that isn't a letter is refused even if all 26 letters are there" {
+  stray = each('-', ';', '.', '1', '@', '[', '`', '{', 'é', '\u{200b}')
+  expect Alphabet("{stray}{draw}") fails :not_a_letter(stray)
+}
+
+test "a refusal names several missing and several repeated letters, from A to Z" {
+  expect refusal(draw.replace("R", "Z").replace("L", "A").replace("B", "A"))
+    == "the drawn alphabet is missing B, L, R and repeats A, Z"
+}
+
+test "a slip of any one letter for another is refused, and the message names both" (
+  meant: Letter,
+  typed: Letter,
+) {
+  expect refusal(draw.replace("{meant}", "{typed}"))
+    == if meant == typed {
+      "accepted"
+    } else {
+      "the drawn alphabet is missing {meant} and repeats {typed}"
+    }
+}
