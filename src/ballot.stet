@@ -35,6 +35,13 @@ pub fn Ballot.new<E>(
     }
   }
 
+  // A refusal blames the first name that can't be used.
+  claim if fails NameError(error) {
+    error.index < candidates.size
+      and error.is_true_of(candidates[error.index], surname_lookup, given_lookup)
+      and every i in 0..error.index { can_collate(candidates[i], surname_lookup, given_lookup) }
+  }
+
   var entries = List<Entry>()
   for index, candidate in candidates {
     invariant entries.size == index

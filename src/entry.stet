@@ -41,7 +41,10 @@ pub fn collate<E>(
     result.given_key.parts.is_empty() == candidate.given_names.is_blank()
   }
 
-  claim if can_collate(candidate, surname_lookup, given_lookup) { succeeds }
+  claim succeeds == can_collate(candidate, surname_lookup, given_lookup)
+  claim if fails NameError(error) {
+    error.index == index and error.is_true_of(candidate, surname_lookup, given_lookup)
+  }
 
   surname_key = to_key(index, :surname, candidate.surname, surname_lookup(candidate.surname))
   given_key = if candidate.given_names.is_blank() {
@@ -56,6 +59,13 @@ pub fn collate<E>(
 fn to_key(index: Size, field: Field, name: Str, spelling: Str) -> Key fails NameError {
   claim succeeds == is_well_formed(spelling.char_list())
   claim if succeeds { result.spells(spelling.char_list()) }
+  claim if fails error {
+    error.index == index
+      and error.field == field
+      and error.name == name
+      and error.spelling == spelling
+      and error.problem.is_true_of(spelling.char_list())
+  }
 
   Key(spelling) catch problem { fail NameError { index, field, name, spelling, problem } }
 }
@@ -82,4 +92,24 @@ pub spec fn can_collate<E>(
   (surname_lookup(candidate.surname) returns surname and is_well_formed(surname.char_list()))
     and (candidate.given_names.is_blank()
       or given_lookup(candidate.given_names) returns given and is_well_formed(given.char_list()))
+}
+
+// Whether the error quotes the first of this candidate's names that can't be used, what its lookup
+// returns for it, and what's wrong with that.
+pub spec fn NameError.is_true_of<E>(
+  self,
+  candidate: Candidate,
+  surname_lookup: fn(Str) -> Text fails E,
+  given_lookup: fn(Str) -> Text fails E,
+) -> Bool {
+  surname_lookup(candidate.surname) returns surname
+    and @problem.is_true_of(@spelling.char_list())
+    and not is_well_formed(@spelling.char_list())
+    and match @field {
+      :surname => @name == candidate.surname and @spelling == surname
+      :given_names => is_well_formed(surname.char_list())
+        and not candidate.given_names.is_blank()
+        and @name == candidate.given_names
+        and (given_lookup(candidate.given_names) returns given and @spelling == given)
+    }
 }

@@ -56,3 +56,9 @@ test "a name that the lookup erases doesn't go to the top of the ballot" {
   expect refusal("Lee", "Al")
     == `the lookup spells the given names "Al" of candidate 3 as "", but it has no letters`
 }
+
+test "if neither name can be used, the surname is blamed" {
+  expect refusal("Lee-", "Al")
+    == `the lookup spells the surname "Lee-" of candidate 3 as "Lee-", `
+      + "but a hyphen needs a letter on each side"
+}

@@ -28,6 +28,7 @@ KeyError is Shown {
 pub fn Key.new(spelling: Str) -> Key fails KeyError {
   claim succeeds == is_well_formed(spelling.char_list())
   claim if succeeds { result.spells(spelling.char_list()) }
+  claim if fails problem { problem.is_true_of(spelling.char_list()) }
 
   characters = spelling.char_list()
   if characters.is_empty() { fail :no_letters }
@@ -48,9 +49,20 @@ pub fn Key.empty() -> Key { Key { parts: [] } }
 
 spec fn pieces_of(characters: [Char]) -> List<List<Char>> { characters.split_where(c => c == '-') }
 
+spec fn is_allowed(character: Char) -> Bool { character is 'A'..='Z' | 'a'..='z' | '-' }
+
 pub spec fn is_well_formed(characters: [Char]) -> Bool {
-  (every c in characters { c is 'A'..='Z' | 'a'..='z' | '-' })
+  (every c in characters { is_allowed(c) })
     and every piece in pieces_of(characters) { piece.size > 0 }
+}
+
+pub spec fn KeyError.is_true_of(self, characters: [Char]) -> Bool {
+  match self {
+    :no_letters => characters.is_empty()
+    :not_a_letter(found) => characters.first_where(c => not is_allowed(c)) == found
+    :stray_hyphen =>
+      not characters.is_empty() and pieces_of(characters).any(piece => piece.is_empty())
+  }
 }
 
 // Whether the key's parts are exactly the pieces between the hyphens, in capitals.

@@ -12,6 +12,10 @@ test "what the lookup should have dealt with is refused" {
   expect Key("O'Neil") fails :not_a_letter('\'')
 }
 
+test "the first character that can't be used is named" {
+  expect Key("d'Añó") fails :not_a_letter('\'')
+}
+
 test "a hyphen needs a letter on each side" {
   expect Key(each("-", "-Li", "Li-", "Li--Wu")) fails :stray_hyphen
 }
