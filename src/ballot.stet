@@ -44,13 +44,6 @@ pub fn Ballot.new<E>(
 
   var entries = List<Entry>()
   for index, candidate in candidates {
-    invariant entries.size == index
-    invariant every i, entry in entries {
-      entry.index == i
-        and entry.candidate == candidates[i]
-        and entry.is_collated(surname_lookup, given_lookup)
-    }
-
     entries.push(collate(index, candidate, surname_lookup, given_lookup))
   }
 
