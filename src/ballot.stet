@@ -11,8 +11,9 @@ pub type Ballot { pub readonly alphabet: Alphabet, pub readonly entries: List<En
   }
 
 // Puts the candidates in ballot order. Each lookup turns a name into its collation letters, which
-// are A to Z in either case, with a hyphen between parts. It's called once for each name, and any
-// failure of its own is passed on.
+// are A to Z in either case, with a hyphen between parts. It's called once for each candidate,
+// in the order given, but not for blank given names. The first failure stops the calls, and a
+// lookup's own failure is passed on.
 pub fn Ballot.new<E>(
   alphabet: Alphabet,
   candidates: [Candidate],
