@@ -1,0 +1,51 @@
+#!/bin/sh
+# Uses the package from another project, as README.md says to: runs the example there, and checks
+# that the compiler refuses a lookup that changes the candidate list.
+set -eu
+
+package=$PWD
+work=$(mktemp -d)
+trap 'rm -rf "$work"' EXIT
+cd "$work"
+stet new . tool empty
+stet add "$package" elections/ballotorder
+
+# Prints README.md's block of code in the given language.
+readme_block() {
+  awk -v fence="\`\`\`$1" '/^```/ { inside = $0 == fence; next } inside' "$package/README.md"
+}
+
+readme_block stet > src/example.stet
+readme_block text > expected.txt
+stet run src/example.stet > printed.txt
+diff expected.txt printed.txt
+
+# Writes a program that calls Ballot with the two given lookups. It passes a copy of the list, or
+# an edit would be refused for overlapping with that argument, even if lookups weren't readonly.
+write_caller() {
+  cat > src/caller.stet <<END
+import elections/ballotorder { Alphabet, Ballot, Candidate }
+
+fn main() {
+  var candidates: List<Candidate> = [Candidate { surname: "Lee", given_names: "Ann" }]
+  candidates.push(Candidate { surname: "Ruiz" })
+  _ = Ballot(Alphabet("RWQOJMVAHBSGZXNTCIEKUPDYFL"), copy candidates, $1, $2)
+}
+END
+}
+
+expect_refused() {
+  write_caller "$1" "$2"
+  if stet check src/caller.stet > report.txt 2>&1 || ! grep -q capture-edited report.txt; then
+    cat report.txt
+    echo "a lookup that changes the candidate list wasn't refused for that"
+    exit 1
+  fi
+}
+
+reads='name => name'
+edits='name => { candidates.clear(); name }'
+write_caller "$reads" "$reads"
+stet check src/caller.stet
+expect_refused "$edits" "$reads"
+expect_refused "$reads" "$edits"
