@@ -61,3 +61,27 @@ test "given names that are only white space are read out as none" {
   expect explanation("Lee, Rob", "Lee, " + each(" ", "\t", "\u{a0}"))
     == "Lee is above Rob Lee: their surnames tie as LEE, and the first has no given names."
 }
+
+test "a sentence names people as they were entered, and compares what the lookups gave" {
+  candidates: List<Candidate> = [
+    Candidate { surname: "de la Cruz", given_names: "M. José" },
+    Candidate { surname: "de la Cruz", given_names: "Ana" },
+    Candidate { surname: "de la Cruz", given_names: "Aná" },
+    Candidate { surname: "de la Rosa", given_names: "Eva" },
+  ]
+
+  ballot = Ballot(
+    Alphabet("RWQOJMVAHBSGZXNTCIEKUPDYFL"),
+    candidates,
+    name => name.trim_prefix("de la "),
+    name => name.replace(". ", "-").replace("é", "e").replace("á", "a"),
+  )
+  expect ballot.pairs().map(pair => "{pair}") == [
+    "Eva de la Rosa is above M. José de la Cruz: ROSA and CRUZ first differ at letter 1, "
+      + "where R was drawn before C.",
+    "M. José de la Cruz is above Ana de la Cruz: their surnames tie as CRUZ, and the given names "
+      + "M-JOSE and ANA first differ at letter 1 of part 1, where M was drawn before A.",
+    "Ana de la Cruz is above Aná de la Cruz: their surnames tie as CRUZ, and given names don't "
+      + "settle it, so they're in the order they were entered.",
+  ]
+}
