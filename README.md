@@ -66,22 +66,41 @@ SMITH-JONES, which is above SMITHSON.
 ## What's proved
 
 - A draw is accepted exactly when it has each letter once, and nothing else but separators. Its
-  order is kept, and the missing and repeated letters in a refusal are exactly the right ones.
+  order is kept. A refusal has the first character that's neither a letter nor a separator, or if
+  there's none, exactly the missing and repeated letters, from A to Z.
 - The ballot has every candidate exactly once, unchanged, with the keys that the lookups gave. No
   list is refused if the lookups give a valid key for each name.
+- A `NameError` has the first name that can't be used, what its lookup returned, and a fault that's
+  really there.
 - Every two candidates are in the order of the rule: by the drawn alphabet at the first difference,
   prefixes first and part by part, then by given names, and only then by order of entry.
 - Two people whose names don't tie are in the same order under the same draw, whoever was entered
   first and whoever else is running.
 - Each pair's decision is the true one. Its position is the first where the keys differ, and there
   the upper key has no letter, or one that was drawn earlier.
+- The reason that's chosen for a pair's sentence is true, whether it's that one letter was drawn
+  before another, that a name has reached a hyphen or has ended, that someone has no given names, or
+  that both names tie. Putting that reason into words is only tested.
 - `ties()` has exactly the neighbors whose surnames tie, and candidates who tie are never separated
   by someone who doesn't.
+- The package doesn't panic, unless a lookup does or memory runs out.
 
-The proofs take a lookup to give the same answer whenever it's asked about the same name. They can't
-say whether it follows your local rules. They cover the calls that return: three internal
-assumptions, such as that an alphabet has every letter, are checked at run time.
+### Where the proofs stop
 
-The wording of sentences and error messages, and which name a `NameError` blames, are only tested.
-Tests also compare the package with a plain model, and order 100,000 candidates, which takes under a
-second.
+Stet proves a function that takes a lookup only for the lookups that it's given. So
+`Ballot(…)` is proved for any two tables of spellings, which may lack some names (proved.stet). A
+lookup that always gives the same answer for the same name acts as such a table, but that last step
+is our argument, and the prover doesn't check it. Sorting, pairs, reasons and ties are proved for
+any keys, wherever they came from. No proof can say whether a lookup follows your local rules.
+
+## What's only tested
+
+- The words of sentences and error messages. Whole sentences are compared with a plain model, as are
+  the order, the decisions and the ties, for generated lists and for every two short names made of
+  A, Z and hyphens.
+- Each lookup is called once for each candidate, except for blank given names, and never after a
+  failure. A lookup's own failure reaches you unchanged.
+- A lookup that changes its answers still gives a ballot with everyone on it, in the order of the
+  answers that it gave.
+- The example above prints what's shown, and the compiler refuses a lookup that edits the list.
+- 100,000 candidates are put in the right order. That takes under a second, but no test times it.
