@@ -10,7 +10,7 @@
 2. Every candidate is on the ballot exactly once, with their name as it was entered.
 3. Of two surnames, the one whose first differing letter was drawn earlier comes first. One that's a prefix of the other comes first, and hyphenated names compare part by part.
 4. Given names count only when the surnames tie exactly, and every tie is reported.
-5. The position that's reported for two neighbors is the one that really decided between them.
+5. The position that's reported for two neighbors is the one that really decided between them, and the sentence that's read out for them gives the true reason.
 6. Nobody gains a place by being entered earlier, unless both of their names tie.
 
 ## Other rules
