@@ -1,6 +1,6 @@
 #!/bin/sh
 # Uses the package from another project, as README.md says to: runs the example there, and checks
-# that the compiler refuses a lookup that changes the candidate list.
+# which lookups the compiler and the prover accept.
 set -eu
 
 package=$PWD
@@ -49,3 +49,28 @@ write_caller "$reads" "$reads"
 stet check src/caller.stet
 expect_refused "$edits" "$reads"
 expect_refused "$reads" "$edits"
+
+# The example's lookup has no effects. A program has to pass its proofs if its lookup does, too.
+cat > src/logging.stet <<'END'
+import elections/ballotorder { Alphabet, Ballot, Candidate }
+
+data HasDigit {}
+
+fn letters(name: Str) -> Text {
+  var key = ""
+  for character in name.chars {
+    if character.is_digit() { fail HasDigit {} }
+    if not character.is_space() { key.push_char(character) }
+  }
+
+  Log.line("filed {name} under {key}")
+  key
+}
+
+fn main() {
+  candidates = Env.args().map(name => Candidate { surname: copy Str(name) })
+  ballot = Ballot(Alphabet("RWQOJMVAHBSGZXNTCIEKUPDYFL"), candidates, letters, letters)
+  for pair in ballot.pairs() { Console.print("{pair}") }
+}
+END
+stet prove src/logging.stet
