@@ -74,3 +74,27 @@ fn main() {
 }
 END
 stet prove src/logging.stet
+
+# A port that has no provider may answer anything, and differently each time, so it stands for every
+# lookup. This can't go in proved.stet: the claims that call a lookup say nothing about such a one,
+# which the package's `must be proved` refuses.
+cat > src/any_lookup.stet <<'END'
+must not panic
+
+import elections/ballotorder { Alphabet, Ballot, Candidate }
+
+pub data NotListed {}
+
+pub port Rules {
+  spelling(name: Str) readonly -> Text?
+}
+
+fn look_up(name: Str) -> Text { Rules.spelling(name) else fail NotListed {} }
+
+pub fn order(alphabet: Alphabet, candidates: [Candidate]) -> Ballot {
+  claim if succeeds { is_permutation(result.entries.map(entry => entry.candidate), candidates) }
+
+  Ballot(alphabet, candidates, look_up, look_up)
+}
+END
+stet prove src/any_lookup.stet
