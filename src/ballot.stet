@@ -2,7 +2,7 @@
 
 import ./alphabet { Alphabet }
 import ./comparison { key_is_before, keys_are_totally_ordered, precedes }
-import ./entry { Candidate, Entry, NameError, can_collate, collate }
+import ./entry { Candidate, Entry, Keys, NameError, can_collate, collate }
 import ./pair { Pair }
 
 pub type Ballot { pub readonly alphabet: Alphabet, pub readonly entries: List<Entry> }
@@ -32,7 +32,7 @@ pub fn Ballot.new<E>(
   claim if succeeds {
     every entry in result.entries {
       candidates.get(entry.index) == entry.candidate
-        and entry.is_collated(surname_lookup, given_lookup)
+        and keys_of(entry).are_those_of(entry.candidate, surname_lookup, given_lookup)
     }
   }
 
@@ -43,12 +43,12 @@ pub fn Ballot.new<E>(
       and every i in 0..error.index { can_collate(candidates[i], surname_lookup, given_lookup) }
   }
 
-  var entries = List<Entry>()
+  var keys = List<Keys>()
   for index, candidate in candidates {
-    entries.push(collate(index, candidate, surname_lookup, given_lookup))
+    keys.push(collate(index, candidate, surname_lookup, given_lookup))
   }
 
-  arrange(alphabet, entries)
+  arrange(alphabet, candidates, keys)
 }
 
 // Returns each two neighbors on the ballot, from the top down, with what decided between them.
@@ -73,11 +73,26 @@ pub fn Ballot.ties(self) -> List<Pair> {
   @pairs().filter(pair => pair.decision is not :surname(_))
 }
 
-fn arrange(alphabet: Alphabet, take entries: List<Entry>) -> Ballot {
-  proved require entries.all_distinct(entry => entry.index)
+// This numbers the entries itself, so that it needs no `proved require`. Every program that imports
+// the package would have to prove one for its own lookups, and couldn't if they had effects.
+fn arrange(alphabet: Alphabet, candidates: [Candidate], keys: [Keys]) -> Ballot {
+  require keys.size == candidates.size
 
-  claim result.alphabet == alphabet and is_permutation(result.entries, old entries)
+  claim result.alphabet == alphabet
+  claim is_permutation(result.entries.map(entry => entry.candidate), candidates)
+  claim every entry in result.entries {
+    candidates.get(entry.index) == entry.candidate and keys.get(entry.index) == keys_of(entry)
+  }
 
+  var entries = List.filled_by(candidates.size, index => Entry {
+    index,
+    candidate: candidates[index],
+    surname_key: keys[index].surname,
+    given_key: keys[index].given,
+  })
+
+  prove entries.map(entry => entry.candidate) == candidates
+  prove entries.all_distinct(entry => entry.index)
   prove is_strict_weak_order(entries, (a, b) => belongs_above(alphabet, a, b))
   prove is_strict_weak_order(entries, (a, b) => goes_above(alphabet, a, b))
   entries.sort_with((a, b) => goes_above(alphabet, a, b))
@@ -101,6 +116,10 @@ pub spec fn belongs_above(alphabet: Alphabet, a: Entry, b: Entry) -> Bool {
   key_is_before(alphabet, a.surname_key, b.surname_key)
     or a.surname_key == b.surname_key and key_is_before(alphabet, a.given_key, b.given_key)
     or a.surname_key == b.surname_key and a.given_key == b.given_key and a.index < b.index
+}
+
+spec fn keys_of(entry: Entry) -> Keys {
+  Keys { surname: entry.surname_key, given: entry.given_key }
 }
 
 spec fn have_same_keys(a: Entry, b: Entry) -> Bool {

@@ -10,6 +10,8 @@ Candidate is Shown {
   }
 }
 
+pub data Keys { surname: Key, given: Key }
+
 // The index is the candidate's place in the caller's list, counted from 0.
 pub data Entry { index: Size, candidate: Candidate, surname_key: Key, given_key: Key }
 
@@ -34,11 +36,10 @@ pub fn collate<E>(
   candidate: Candidate,
   surname_lookup: readonly fn(Str) -> Text fails E,
   given_lookup: readonly fn(Str) -> Text fails E,
-) -> Entry fails NameError | E {
-  claim if succeeds { result.index == index and result.candidate == candidate }
-  claim if succeeds { result.is_collated(surname_lookup, given_lookup) }
+) -> Keys fails NameError | E {
+  claim if succeeds { result.are_those_of(candidate, surname_lookup, given_lookup) }
   claim if succeeds {
-    result.given_key.parts.is_empty() == candidate.given_names.is_blank()
+    result.given.parts.is_empty() == candidate.given_names.is_blank()
   }
 
   claim succeeds == can_collate(candidate, surname_lookup, given_lookup)
@@ -46,14 +47,14 @@ pub fn collate<E>(
     error.index == index and error.is_true_of(candidate, surname_lookup, given_lookup)
   }
 
-  surname_key = to_key(index, :surname, candidate.surname, surname_lookup(candidate.surname))
-  given_key = if candidate.given_names.is_blank() {
+  surname = to_key(index, :surname, candidate.surname, surname_lookup(candidate.surname))
+  given = if candidate.given_names.is_blank() {
     Key.empty()
   } else {
     to_key(index, :given_names, candidate.given_names, given_lookup(candidate.given_names))
   }
 
-  Entry { index, candidate, surname_key, given_key }
+  Keys { surname, given }
 }
 
 fn to_key(index: Size, field: Field, name: Str, spelling: Str) -> Key fails NameError {
@@ -71,16 +72,17 @@ fn to_key(index: Size, field: Field, name: Str, spelling: Str) -> Key fails Name
 }
 
 // Whether the keys spell what the lookups return for this candidate's names.
-pub spec fn Entry.is_collated<E>(
+pub spec fn Keys.are_those_of<E>(
   self,
+  candidate: Candidate,
   surname_lookup: fn(Str) -> Text fails E,
   given_lookup: fn(Str) -> Text fails E,
 ) -> Bool {
-  (surname_lookup(@candidate.surname) returns surname and @surname_key.spells(surname.char_list()))
-    and if @candidate.given_names.is_blank() {
-      @given_key.parts.is_empty()
+  (surname_lookup(candidate.surname) returns surname and @surname.spells(surname.char_list()))
+    and if candidate.given_names.is_blank() {
+      @given.parts.is_empty()
     } else {
-      given_lookup(@candidate.given_names) returns given and @given_key.spells(given.char_list())
+      given_lookup(candidate.given_names) returns given and @given.spells(given.char_list())
     }
 }
 

@@ -7,19 +7,19 @@ data NotListed {}
 fn never_listed(_name: Str) -> Text { fail NotListed {} }
 
 test "each name goes through its own lookup" {
-  entry =
+  keys =
     collate(0, Candidate { surname: "Al Rashid", given_names: "Al" }, without_particle, as_written)
-  expect entry.surname_key == Key("RASHID") and entry.given_key == Key("AL")
+  expect keys.surname == Key("RASHID") and keys.given == Key("AL")
 }
 
 test "blank given names aren't looked up" {
-  entry = collate(
+  keys = collate(
     0,
     Candidate { surname: "Sukarno", given_names: each("", " ") },
     as_written,
     never_listed,
   )
-  expect entry.given_key == Key.empty()
+  expect keys.given == Key.empty()
 }
 
 test "a lookup's own failure reaches the caller" {
