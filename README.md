@@ -87,11 +87,11 @@ SMITH-JONES, which is above SMITHSON.
 
 ### Where the proofs stop
 
-Stet proves a function that takes a lookup only for the lookups that it's given. So
-`Ballot(…)` is proved for any two tables of spellings, which may lack some names (proved.stet). A
-lookup that always gives the same answer for the same name acts as such a table, but that last step
-is our argument, and the prover doesn't check it. Sorting, pairs, reasons and ties are proved for
-any keys, wherever they came from. No proof can say whether a lookup follows your local rules.
+The ballot's keys and the `NameError` are proved for any lookups that always give the same answer, or
+always fail, for the same name (proved.stet). Even for lookups that don't, it's proved that everyone
+is on the ballot once and that nothing panics (test/importer.sh). Sorting, pairs, reasons and ties
+are proved for any keys, wherever they came from. No proof can say whether a lookup follows your
+local rules, or what's in a `NameError` that a lookup makes for itself.
 
 ## What's only tested
 
@@ -100,7 +100,6 @@ any keys, wherever they came from. No proof can say whether a lookup follows you
   A, Z and hyphens.
 - Each lookup is called once for each candidate, except for blank given names, and never after a
   failure. A lookup's own failure reaches you unchanged.
-- A lookup that changes its answers still gives a ballot with everyone on it, in the order of the
-  answers that it gave.
+- A lookup that changes its answers still gives a ballot in the order of the answers that it gave.
 - The example above prints what's shown, and the compiler refuses a lookup that edits the list.
 - 100,000 candidates are put in the right order. That takes under a second, but no test times it.

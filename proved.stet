@@ -1,21 +1,23 @@
 // This file is only here for its proof. A function that takes a lookup is proved for the lookups
-// that it's given, and two arbitrary tables stand for any lookups that answer consistently.
+// that it's given, so it's given two that stand for all those that answer consistently.
 
 must not panic
 
 import ./ballotorder { Alphabet, Ballot, Candidate }
 
-pub data NotListed {}
-
-pub fn order_by_tables(
-  alphabet: Alphabet,
-  candidates: [Candidate],
-  surnames: Map<Text, Text>,
-  given_names: Map<Text, Text>,
-) -> Ballot {
-  Ballot(alphabet, candidates, name => look_up(surnames, name), name => look_up(given_names, name))
+// This has no provider, so all that the prover knows is that the same name gets the same answer.
+pub port Rules {
+  surname(name: Str) pure -> Text?
+  given_names(name: Str) pure -> Text?
 }
 
-fn look_up(spellings: Map<Text, Text>, name: Str) -> Text {
-  spellings.get(name) else fail NotListed {}
+pub data NotListed {}
+
+pub fn order_by_rules(alphabet: Alphabet, candidates: [Candidate]) -> Ballot {
+  Ballot(
+    alphabet,
+    candidates,
+    name => Rules.surname(name) else fail NotListed {},
+    name => Rules.given_names(name) else fail NotListed {},
+  )
 }
