@@ -8,8 +8,8 @@ const draw = "RWQOJMVAHBSGZXNTCIEKUPDYFL"
 // This is the lookup in README.md. It drops a mark that changes the direction of text.
 fn letters(name: Str) -> Text { text_search.fold(name).replace(" ", "") }
 
-fn refusal(candidate: Candidate) -> Text {
-  _ = Ballot(Alphabet(draw), [candidate], letters, letters) catch problem { return "{problem}" }
+fn refusal(candidate: Candidate, lookup: readonly fn(Str) -> Text) -> Text {
+  _ = Ballot(Alphabet(draw), [candidate], lookup, lookup) catch problem { return "{problem}" }
   "accepted"
 }
 
@@ -24,7 +24,53 @@ test "a mark in a name can't make the rest of a sentence read backward" {
 }
 
 test "a carriage return left by a file can't overwrite the refusal that reports it" {
-  expect refusal(Candidate { surname: "Lee\r" })
+  expect refusal(Candidate { surname: "Lee\r" }, letters)
     == `the lookup spells the surname "Lee\u{d}" of candidate 1 as "lee\u{d}", `
       + "but U+000D isn't a hyphen or a letter from A to Z"
 }
+
+// Returns each kind of text that the package prints with a name in it.
+fn printed_with(name: Str) -> List<Text> {
+  other = Candidate { surname: "Lee", given_names: "Ann" }
+  var printed = List<Text>()
+  for candidate in [
+    Candidate { surname: name },
+    Candidate { ..other, surname: name },
+    Candidate { ..other, given_names: name },
+  ] {
+    printed.push("{candidate}")
+    printed.push(sentence([candidate, other]))
+    printed.push(sentence([other, candidate]))
+    printed.push(refusal(candidate, looked_up => if looked_up == name { "" } else { "A" }))
+  }
+
+  printed.push(refusal(other, _ => "{name}?"))
+  printed
+}
+
+fn sentence(candidates: [Candidate]) -> Text {
+  "{Ballot(Alphabet(draw), candidates, _ => "A", _ => "A").pairs()[0]}"
+}
+
+fn expect_safely_printed(name: Str) {
+  for text in printed_with(name) {
+    expect not text.char_list().any(c => c.is_unsafe_to_print())
+    if not name.has('\\') and not name.char_list().any(c => c.is_unsafe_to_print()) {
+      expect text.contains(name)
+    }
+  }
+}
+
+test "no unsafe character in a name is ever printed" {
+  for code in 0..=0x10ffff {
+    if Char.of(u32(code)) is some(character) and character.is_unsafe_to_print() {
+      expect_safely_printed("Wa{character}rd")
+    }
+  }
+}
+
+test "any name is printed safely, and an ordinary one as it was entered" (rest: Text) {
+  expect_safely_printed("Ñ{rest}")
+}
+
+test "a long name is printed whole" { expect_safely_printed("Núñez-".repeat(10_000)) }
