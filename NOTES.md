@@ -16,4 +16,5 @@
 ## Other rules
 - Given names that are blank aren't looked up, and that candidate goes above the others with the same surname.
 - All other given names are looked up, even where no surnames tie, so a name that a lookup can't handle is found whoever else is running.
+- When a candidate, a pair or a `NameError` is printed, a control character or a direction mark in a name is shown as an escape, such as `\u{d}`. The fields keep the name as it was entered.
 - A `NameError`'s `index` counts from 0, as an entry's does, but its message counts candidates from 1.

@@ -98,6 +98,7 @@ local rules, or what's in a `NameError` that a lookup makes for itself.
 - The words of sentences and error messages. Whole sentences are compared with a plain model, as are
   the order, the decisions and the ties, for generated lists and for every two short names made of
   A, Z and hyphens.
+- A control character or a direction mark in a name is never printed raw.
 - Each lookup is called once for each candidate, except for blank given names, and never after a
   failure. A lookup's own failure reaches you unchanged.
 - A lookup that changes its answers still gives a ballot in the order of the answers that it gave.

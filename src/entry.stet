@@ -1,14 +1,19 @@
 // A candidate, and the keys that the caller's lookups give their names.
 
+import error
 import ./key { Key, KeyError, is_well_formed }
 
 pub data Candidate { surname: Text, given_names: Text = "" }
 
 Candidate is Shown {
   fn text(self) -> Text {
-    if @given_names.is_blank() { @surname } else { "{@given_names} {@surname}" }
+    escaped(if @given_names.is_blank() { @surname } else { "{@given_names} {@surname}" })
   }
 }
+
+// A control character or a direction mark in a name could forge, hide or reverse the words that are
+// printed around it. No name is cut short.
+fn escaped(name: Str) -> Text { error.printable(name, Int.max_value()) }
 
 pub data Keys { surname: Key, given: Key }
 
@@ -25,8 +30,8 @@ pub data NameError { index: Size, field: Field, name: Text, spelling: Text, prob
 
 NameError is Shown {
   fn text(self) -> Text {
-    "the lookup spells the {@field.label} \"{@name}\" of candidate {@index + 1} as \"{@spelling}\", "
-      + "but {@problem}"
+    "the lookup spells the {@field.label} \"{escaped(@name)}\" of candidate {@index + 1} "
+      + "as \"{escaped(@spelling)}\", but {@problem}"
   }
 }
 
