@@ -26,3 +26,7 @@ test "the demo prints the ballot, its reasons and its ties" {
 
     """
 }
+
+test "a stray space doesn't turn a particle into the surname" {
+  expect surname_letters(each(" de la Cruz", "de  la Cruz")) == "cruz"
+}
