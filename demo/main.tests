@@ -30,3 +30,23 @@ test "the demo prints the ballot, its reasons and its ties" {
 test "a stray space doesn't turn a particle into the surname" {
   expect surname_letters(each(" de la Cruz", "de  la Cruz")) == "cruz"
 }
+
+table Particles | text: Str {
+  absent        | ""
+  de            | "de"
+  de_la         | "De La"
+  van           | "van"
+  van_der       | "van der"
+}
+
+test "a surname is filed under the word after its particles, however it's spaced" {
+  particles = each(Particles.all)
+  surname = each("Cruz", "Dean", "Lara", "Vance", "De")
+  var typed = each("", " ", "\u{a0} ")
+  for word in "{particles.text} {surname}".words() {
+    typed.add(word)
+    typed.add(each(" ", "  ", "\u{a0}"))
+  }
+
+  expect surname_letters(each(typed, copy typed.trim())) == surname.lower_ascii()
+}
