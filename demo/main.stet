@@ -9,9 +9,10 @@ fn plain_letters(name: Str) -> Text {
   text_search.fold(name).replace(" ", "").replace("'", "").replace(".", "")
 }
 
-// This office files a surname under the word that follows its particles.
+// This office ignores these four particles at the start of a surname, and no others.
 fn surname_letters(surname: Str) -> Text {
-  folded = text_search.fold(surname)
+  // A stray space mustn't hide a particle, or make one of a whole surname.
+  folded = text_search.fold(surname).split(' ').filter(word => not word.is_empty()).join(" ")
   for particle in ["de la ", "de ", "van der ", "van "] {
     if folded.strip_prefix(particle) is some(rest) { return plain_letters(rest) }
   }
