@@ -102,5 +102,6 @@ local rules, or what's in a `NameError` that a lookup makes for itself.
 - Each lookup is called once for each candidate, except for blank given names, and never after a
   failure. A lookup's own failure reaches you unchanged.
 - A lookup that changes its answers still gives a ballot in the order of the answers that it gave.
-- The example above prints what's shown, and the compiler refuses a lookup that edits the list.
+- The example above prints what's shown, and the compiler refuses a lookup that edits the list, or
+  a pair that doesn't come from a ballot.
 - 100,000 candidates are put in the right order. That takes under a second, but no test times it.

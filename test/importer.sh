@@ -1,6 +1,6 @@
 #!/bin/sh
 # Uses the package from another project, as README.md says to: runs the example there, and checks
-# which lookups the compiler and the prover accept.
+# what the compiler and the prover let a caller do.
 set -eu
 
 package=$PWD
@@ -49,6 +49,21 @@ write_caller "$reads" "$reads"
 stet check src/caller.stet
 expect_refused "$edits" "$reads"
 expect_refused "$reads" "$edits"
+
+# A pair prints as a fact about a ballot, so a caller mustn't be able to make one up.
+cat > src/forger.stet <<'END'
+import elections/ballotorder { Alphabet, Entry, Pair }
+
+pub fn forge(alphabet: Alphabet, above: Entry, below: Entry) -> Pair {
+  Pair(proof_only(alphabet), above, below)
+}
+END
+if stet check src/forger.stet > report.txt 2>&1 || ! grep -q not-public report.txt; then
+  cat report.txt
+  echo "a caller can make a pair without a ballot"
+  exit 1
+fi
+rm src/forger.stet
 
 # The example's lookup has no effects. A program has to pass its proofs if its lookup does, too.
 cat > src/logging.stet <<'END'
