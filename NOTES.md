@@ -3,6 +3,7 @@
 ## Open questions about the spec
 - **How are given names collated?** The spec only has a lookup for surnames, whose rules could damage a given name: one that drops the particle "Al" would erase the given name "Al". So the caller passes a second lookup for given names, which may be the same function. They're then compared by the drawn alphabet, as surnames are.
 - **What if the given names tie too?** The alphabet can't decide, so those candidates stay in the order they were entered, and the pair is reported as unresolved. The office has to settle it, for example by lot.
+- **Should a sentence tell namesakes apart?** Two candidates with the same name are read out as "Ann Lee is above Ann Lee", and only each entry's `index` says which is which. The sentence could give their numbers in the list instead.
 - **Is a blank surname valid?** By the prefix rule, an empty key or one such as "-SMITH" would take the top of the ballot, and it most likely comes from a slip in the lookup. So a name that the lookup turns into no letters is refused, and so is a hyphen without a letter on each side. A candidate may have no given names at all.
 
 ## Rules that must always hold

@@ -58,7 +58,8 @@ lookups can fail, they need the same type of failure.
 A **decision** is `:surname(position)`, `:given_names(position)` or `:unresolved`. A position has a
 `part` and a `letter`, which count from 1 in the key, so the J of SMITH-JONES is part 2, letter 1.
 If a pair is unresolved, both names tie and the candidates are in the order that you gave them, so
-your office has to settle it.
+your office has to settle it. Three or more who tie show as a run of such pairs. Settle the whole run
+at once, since a lot for each pair wouldn't give everyone the same chance.
 
 A key that's a prefix of another comes first, and so does a part. Under any draw, SMITH is above
 SMITH-JONES, which is above SMITHSON.
