@@ -58,8 +58,8 @@ lookups can fail, they need the same type of failure.
 A **decision** is `:surname(position)`, `:given_names(position)` or `:unresolved`. A position has a
 `part` and a `letter`, which count from 1 in the key, so the J of SMITH-JONES is part 2, letter 1.
 If a pair is unresolved, both names tie and the candidates are in the order that you gave them, so
-your office has to settle it. Three or more who tie show as a run of such pairs. Settle the whole run
-at once, since a lot for each pair wouldn't give everyone the same chance.
+your office has to settle it. Three or more who tie show as a run of such pairs. Settle the whole
+run at once, since a lot for each pair wouldn't give everyone the same chance.
 
 A key that's a prefix of another comes first, and so does a part. Under any draw, SMITH is above
 SMITH-JONES, which is above SMITHSON.
@@ -88,11 +88,11 @@ SMITH-JONES, which is above SMITHSON.
 
 ### Where the proofs stop
 
-The ballot's keys and the `NameError` are proved for any lookups that always give the same answer, or
-always fail, for the same name (proved.stet). Even for lookups that don't, it's proved that everyone
-is on the ballot once and that nothing panics (test/importer.sh). Sorting, pairs, reasons and ties
-are proved for any keys, wherever they came from. No proof can say whether a lookup follows your
-local rules, or what's in a `NameError` that a lookup makes for itself.
+What's said above of keys and refusals is proved for any lookups that always give the same answer,
+or always fail, for the same name (proved.stet). Even for lookups that don't, it's proved that
+everyone is on the ballot once and that nothing panics (test/importer.sh). Sorting, pairs, reasons
+and ties are proved for any keys, wherever they came from. No proof can say whether a lookup follows
+your local rules, or what's in a `NameError` that a lookup makes for itself.
 
 ## What's only tested
 
