@@ -73,6 +73,30 @@ pub fn Ballot.ties(self) -> List<Pair> {
   @pairs().filter(pair => pair.decision is not :surname(_))
 }
 
+// Returns the groups that still need a lot, from the top down. A group is all the candidates, two
+// or more, whose surnames and given names both tie.
+pub fn Ballot.unsettled_groups(self) -> List<List<Entry>> {
+  var groups = List<List<Entry>>()
+  for place, entry in @entries {
+    if place > 0 and @entries[place - 1].ties_fully_with(entry) { continue }
+    end = @end_of_tie(place)
+    if end - place >= 2 { groups.push(copy @entries[place..end]) }
+  }
+
+  groups
+}
+
+// Returns the place just below the last candidate who ties fully with the one at this place.
+fn Ballot.end_of_tie(self, place: Size) -> Size {
+  require place < @entries.size
+
+  for below in place + 1..@entries.size {
+    if not @entries[below].ties_fully_with(@entries[place]) { return below }
+  }
+
+  @entries.size
+}
+
 // This numbers the entries itself, so that it needs no `proved require`. Every program that imports
 // the package would have to prove one for its own lookups, and couldn't if they had effects.
 fn arrange(alphabet: Alphabet, candidates: [Candidate], keys: [Keys]) -> Ballot {

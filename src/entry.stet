@@ -20,6 +20,10 @@ pub data Keys { surname: Key, given: Key }
 // The index is the candidate's place in the caller's list, counted from 0.
 pub data Entry { index: Size, candidate: Candidate, surname_key: Key, given_key: Key }
 
+internal fn Entry.ties_fully_with(self, other: Entry) -> Bool {
+  @surname_key == other.surname_key and @given_key == other.given_key
+}
+
 pub table Field | label: Str {
   surname       | "surname"
   given_names   | "given names"

@@ -1,0 +1,28 @@
+// What the tests of lots and rotation share. They number the candidates from 1, as an office does.
+
+import ballotorder { Alphabet, Ballot, Candidate, Entry }
+import text_search
+
+fn without_accents(name: Str) -> Text { text_search.fold(name) }
+
+// Each name is written as "Given Surname" or "Surname".
+pub fn ballot_of(names: [Str]) -> Ballot {
+  candidates = names.map(name => {
+    (first, rest) = name.cut(' ')
+    if rest is some(surname) {
+      Candidate { surname, given_names: first }
+    } else {
+      Candidate { surname: first }
+    }
+  })
+
+  Ballot(Alphabet("RWQOJMVAHBSGZXNTCIEKUPDYFL"), candidates, without_accents, without_accents)
+}
+
+pub fn three_ann_lees() -> Ballot {
+  ballot_of(["Ann Lee", "Al Ward", "Ann Lée", "Bo Lee", "Ann Lee"])
+}
+
+pub fn two_groups() -> Ballot { ballot_of(["Ann Lee", "Al Ward", "Ann Lee", "Al Ward"]) }
+
+pub fn numbers(entries: [Entry]) -> List<Int> { entries.map(entry => entry.index + 1) }
