@@ -15,6 +15,7 @@ import ./src/ballot
 import ./src/comparison
 import ./src/entry
 import ./src/key
+import ./src/lot
 import ./src/pair
 
 // What goes in.
@@ -30,9 +31,10 @@ pub type Pair = pair.Pair
 pub type Decision = pair.Decision
 pub type Position = comparison.Position
 
-// Why an alphabet or a name is refused.
+// Why an alphabet, a name or a lot is refused.
 pub type AlphabetError = alphabet.AlphabetError
 pub type Miscount = alphabet.Miscount
 pub type NameError = entry.NameError
 pub type Field = entry.Field
 pub type KeyError = key.KeyError
+pub type LotError = lot.LotError

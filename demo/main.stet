@@ -40,7 +40,12 @@ fn main() {
 
   Console.print("\nTies:")
   for tie in ballot.ties() {
-    outcome = if tie.decision is :unresolved { "draw lots" } else { "settled by given names" }
+    outcome = match tie.decision {
+      :unresolved => "draw lots"
+      :lot => "settled by lot"
+      else => "settled by given names"
+    }
+
     Console.print("{tie.above.candidate} and {tie.below.candidate}: {outcome}")
   }
 }

@@ -3,12 +3,22 @@
 import ./alphabet { Alphabet }
 import ./comparison { key_is_before, keys_are_totally_ordered, precedes }
 import ./entry { Candidate, Entry, Keys, NameError, can_collate, collate }
+import ./lot { LotError, in_order_drawn }
 import ./pair { Pair }
 
-pub type Ballot { pub readonly alphabet: Alphabet, pub readonly entries: List<Entry> }
+pub type Ballot {
+  pub readonly alphabet: Alphabet,
+  pub readonly entries: List<Entry>,
+  is_settled: List<Bool>,  // For each place, whether a lot has filled it.
+}
+  claim @is_settled.size == @entries.size
   claim every j in 0..@entries.size {
-    every i in 0..j { belongs_above(@alphabet, @entries[i], @entries[j]) }
+    every i in 0..j {
+      may_stand_above(@alphabet, @is_settled[j], @entries[i], @entries[j])
+    }
   }
+
+Ballot is Equal
 
 // Puts the candidates in ballot order. Each lookup turns a name into its collation letters, which
 // are A to Z in either case, with a hyphen between parts. It's called once for each candidate,
@@ -55,18 +65,20 @@ pub fn Ballot.new<E>(
 pub fn Ballot.pairs(self) -> List<Pair> {
   claim result.size == max(@entries.size - 1, 0)
   claim every i, pair in result {
-    pair.above == @entries[i] and pair.below == @entries[i + 1] and pair.is_justified(@alphabet)
+    pair.above == @entries[i]
+      and pair.below == @entries[i + 1]
+      and pair.is_justified(@alphabet, @is_settled[i + 1])
   }
 
   var pairs = List<Pair>()
   for i in 1..@entries.size {
-    pairs.push(Pair(proof_only(@alphabet), @entries[i - 1], @entries[i]))
+    pairs.push(Pair(proof_only(@alphabet), @is_settled[i], @entries[i - 1], @entries[i]))
   }
 
   pairs
 }
 
-// Returns the pairs whose surnames tie exactly, whether or not their given names settled it.
+// Returns the pairs whose surnames tie exactly, whether or not given names or a lot settled it.
 pub fn Ballot.ties(self) -> List<Pair> {
   claim result == @pairs().filter(pair => pair.above.surname_key == pair.below.surname_key)
 
@@ -80,10 +92,30 @@ pub fn Ballot.unsettled_groups(self) -> List<List<Entry>> {
   for place, entry in @entries {
     if place > 0 and @entries[place - 1].ties_fully_with(entry) { continue }
     end = @end_of_tie(place)
-    if end - place >= 2 { groups.push(copy @entries[place..end]) }
+    if end - place >= 2 and not @is_settled[place] { groups.push(copy @entries[place..end]) }
   }
 
   groups
+}
+
+// Enters the lot for one group: the `index` of each of its members, in the order drawn. They take
+// the group's places in that order. A lot that's refused changes nothing.
+pub fn Ballot.settle(edit self, lot: [Int]) fails LotError {
+  first = lot.first() else fail :empty
+  if lot.first_where(index => not (0 <= index < @entries.size)) is some(index) {
+    fail :no_such_candidate(index)
+  }
+
+  member = @entries.first_where(entry => entry.index == first) else panic("everyone is entered")
+  start = @entries.find_where(entry => entry.ties_fully_with(member)) else panic("they tie")
+  end = @end_of_tie(start)
+  if end - start < 2 { fail :in_no_group(first) }
+
+  drawn = in_order_drawn(@entries[start..end], lot)
+  if @is_settled[start] { fail :already_settled(first) }
+
+  @entries.replace_range(start, end, drawn)
+  @is_settled[start..end].fill(true)
 }
 
 // Returns the place just below the last candidate who ties fully with the one at this place.
@@ -122,7 +154,7 @@ fn arrange(alphabet: Alphabet, candidates: [Candidate], keys: [Keys]) -> Ballot 
   entries.sort_with((a, b) => goes_above(alphabet, a, b))
   prove entries.sorted((a, b) => belongs_above(alphabet, a, b))
   prove entries.all_distinct(entry => entry.index)
-  Ballot { alphabet, entries }
+  Ballot { alphabet, entries, is_settled: List.filled(entries.size, false) }
 }
 
 fn goes_above(alphabet: Alphabet, a: Entry, b: Entry) -> Bool {
@@ -140,6 +172,11 @@ pub spec fn belongs_above(alphabet: Alphabet, a: Entry, b: Entry) -> Bool {
   key_is_before(alphabet, a.surname_key, b.surname_key)
     or a.surname_key == b.surname_key and key_is_before(alphabet, a.given_key, b.given_key)
     or a.surname_key == b.surname_key and a.given_key == b.given_key and a.index < b.index
+}
+
+// Once a group is settled, its lot takes the place of the order of entry.
+pub spec fn may_stand_above(alphabet: Alphabet, is_settled: Bool, a: Entry, b: Entry) -> Bool {
+  belongs_above(alphabet, a, b) or have_same_keys(a, b) and is_settled
 }
 
 spec fn keys_of(entry: Entry) -> Keys {

@@ -20,6 +20,9 @@ pub data Keys { surname: Key, given: Key }
 // The index is the candidate's place in the caller's list, counted from 0.
 pub data Entry { index: Size, candidate: Candidate, surname_key: Key, given_key: Key }
 
+// Names a candidate so that they can be told from a namesake.
+internal fn Entry.numbered_name(self) -> Text { "{@candidate} (candidate {@index + 1})" }
+
 internal fn Entry.ties_fully_with(self, other: Entry) -> Bool {
   @surname_key == other.surname_key and @given_key == other.given_key
 }

@@ -1,15 +1,16 @@
 // Two neighbors on a ballot, and what decided between them.
 
 import ./alphabet { Alphabet }
-import ./ballot { belongs_above }
+import ./ballot { may_stand_above }
 import ./comparison { Position, first_difference, gives_way_at, is_decided_at }
 import ./difference { Difference }
 import ./entry { Entry }
 import ./key { Key }
 
-// The last two cases are ties between surnames. If a tie is unresolved, the given names tie too,
-// and the candidates are in the order that they were entered.
-pub type Decision = surname(Position) | given_names(Position) | unresolved
+// The last three cases are ties between surnames. If the given names tie too, the pair is
+// unresolved until its group's lot is entered, and the candidates are in the order that they were
+// entered.
+pub type Decision = surname(Position) | given_names(Position) | unresolved | lot
 
 pub type Pair {
   pub readonly above: Entry,
@@ -19,20 +20,27 @@ pub type Pair {
   claim match @decision {
     :surname(position) => gives_way_at(@above.surname_key, @below.surname_key, position)
     :given_names(position) => gives_way_at(@above.given_key, @below.given_key, position)
-    :unresolved => true
+    :unresolved | :lot => true
   }
 
 // What a pair's sentence says, apart from its wording.
-type Reason = surnames(Difference) | given_names(Difference) | no_given_names | order_of_entry
+type Reason = surnames(Difference) | given_names(Difference) | no_given_names | order_of_entry | lot
 
 // This is internal because a pair only makes sense if it comes from a ballot.
-internal fn Pair.new(alphabet: ProofOnly<Alphabet>, take above: Entry, take below: Entry) -> Pair {
-  proved require belongs_above(alphabet, above, below)
+internal fn Pair.new(
+  alphabet: ProofOnly<Alphabet>,
+  is_settled: Bool,
+  take above: Entry,
+  take below: Entry,
+) -> Pair {
+  proved require may_stand_above(alphabet, is_settled, above, below)
 
   decision: Decision = if first_difference(above.surname_key, below.surname_key) is some(position) {
     :surname(position)
   } else if first_difference(above.given_key, below.given_key) is some(position) {
     :given_names(position)
+  } else if is_settled {
+    :lot
   } else {
     :unresolved
   }
@@ -50,6 +58,11 @@ Pair is Shown {
       :no_given_names => "{tie}, and the first has no given names"
       :order_of_entry =>
         "{tie}, and given names don't settle it, so they're in the order they were entered"
+      :lot => "both names tie, and the lot put them in this order"
+    }
+
+    if @decision is :lot {
+      return "{@above.numbered_name()} is above {@below.numbered_name()}: {reason}."
     }
 
     "{@above.candidate} is above {@below.candidate}: {reason}."
@@ -59,7 +72,9 @@ Pair is Shown {
 fn Pair.reason(self) -> Reason {
   // `Ballot.pairs` claims that each pair is justified, so no false reason is ever read out.
   claim every alphabet: Alphabet {
-    if @is_justified(alphabet) { @bears_out(result, alphabet) }
+    every is_settled: Bool {
+      if @is_justified(alphabet, is_settled) { @bears_out(result, alphabet, is_settled) }
+    }
   }
 
   match @decision {
@@ -67,23 +82,27 @@ fn Pair.reason(self) -> Reason {
     :given_names(_) if @above.given_key == Key.empty() => :no_given_names
     :given_names(position) => :given_names(Difference(@above.given_key, @below.given_key, position))
     :unresolved => :order_of_entry
+    :lot => :lot
   }
 }
 
 // Whether the decision is the true reason for this order.
-pub spec fn Pair.is_justified(self, alphabet: Alphabet) -> Bool {
+pub spec fn Pair.is_justified(self, alphabet: Alphabet, is_settled: Bool) -> Bool {
   surnames_tie = @above.surname_key == @below.surname_key
   match @decision {
     :surname(position) => is_decided_at(alphabet, @above.surname_key, @below.surname_key, position)
     :given_names(position) =>
       surnames_tie and is_decided_at(alphabet, @above.given_key, @below.given_key, position)
-    :unresolved =>
-      surnames_tie and @above.given_key == @below.given_key and @above.index < @below.index
+    :unresolved => surnames_tie
+      and @above.given_key == @below.given_key
+      and @above.index < @below.index
+      and not is_settled
+    :lot => surnames_tie and @above.given_key == @below.given_key and is_settled
   }
 }
 
 // Whether all that the reason says about these two candidates is true.
-spec fn Pair.bears_out(self, reason: Reason, alphabet: Alphabet) -> Bool {
+spec fn Pair.bears_out(self, reason: Reason, alphabet: Alphabet, is_settled: Bool) -> Bool {
   surnames_tie = @above.surname_key == @below.surname_key
   match reason {
     :surnames(difference) => difference.is_true_of(@above.surname_key, @below.surname_key, alphabet)
@@ -91,7 +110,10 @@ spec fn Pair.bears_out(self, reason: Reason, alphabet: Alphabet) -> Bool {
       surnames_tie and difference.is_true_of(@above.given_key, @below.given_key, alphabet)
     :no_given_names =>
       surnames_tie and @above.given_key.parts.is_empty() and not @below.given_key.parts.is_empty()
-    :order_of_entry =>
-      surnames_tie and @above.given_key == @below.given_key and @above.index < @below.index
+    :order_of_entry => surnames_tie
+      and @above.given_key == @below.given_key
+      and @above.index < @below.index
+      and not is_settled
+    :lot => surnames_tie and @above.given_key == @below.given_key and is_settled
   }
 }

@@ -55,7 +55,7 @@ cat > src/forger.stet <<'END'
 import elections/ballotorder { Alphabet, Entry, Pair }
 
 pub fn forge(alphabet: Alphabet, above: Entry, below: Entry) -> Pair {
-  Pair(proof_only(alphabet), above, below)
+  Pair(proof_only(alphabet), true, above, below)
 }
 END
 if stet check src/forger.stet > report.txt 2>&1 || ! grep -q not-public report.txt; then

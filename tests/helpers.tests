@@ -1,6 +1,6 @@
 // What the tests of lots and rotation share. They number the candidates from 1, as an office does.
 
-import ballotorder { Alphabet, Ballot, Candidate, Entry }
+import ballotorder { Alphabet, Ballot, Candidate, Decision, Entry, Pair, Position }
 import text_search
 
 fn without_accents(name: Str) -> Text { text_search.fold(name) }
@@ -26,3 +26,11 @@ pub fn three_ann_lees() -> Ballot {
 pub fn two_groups() -> Ballot { ballot_of(["Ann Lee", "Al Ward", "Ann Lee", "Al Ward"]) }
 
 pub fn numbers(entries: [Entry]) -> List<Int> { entries.map(entry => entry.index + 1) }
+
+pub fn lot_of(drawn: [Int]) -> List<Int> { drawn.map(number => number - 1) }
+
+pub fn decisions(pairs: [Pair]) -> List<Decision> { pairs.map(pair => pair.decision) }
+
+pub fn surname_at(letter: Int) -> Decision { :surname(Position { part: 1, letter }) }
+
+pub fn given_names_at(letter: Int) -> Decision { :given_names(Position { part: 1, letter }) }

@@ -1,6 +1,9 @@
 // Settling full ties by lot.
 
-import ./helpers { ballot_of, numbers, three_ann_lees, two_groups }
+import ballotorder { Ballot }
+import ./helpers {
+  ballot_of, decisions, given_names_at, lot_of, numbers, surname_at, three_ann_lees, two_groups,
+}
 
 test "a group has everyone whose names both tie, and nobody who only shares the surname" {
   ballot = three_ann_lees()
@@ -21,4 +24,80 @@ test "a ballot without a full tie has no groups" {
   expect ballot_of(["Ann Lee", "Bo Lee", "Ann Ward"]).unsettled_groups().is_empty()
   expect ballot_of(["Ann Lee"]).unsettled_groups().is_empty()
   expect ballot_of([]).unsettled_groups().is_empty()
+}
+
+test "a lot puts its group in the order drawn, and moves nobody else" {
+  var ballot = three_ann_lees()
+  ballot.settle(lot_of([5, 1, 3]))
+  expect numbers(ballot.entries) == [2, 5, 1, 3, 4]
+  expect decisions(ballot.pairs()) == [surname_at(1), :lot, :lot, given_names_at(1)]
+  expect decisions(ballot.ties()) == [:lot, :lot, given_names_at(1)]
+  expect ballot.unsettled_groups().is_empty()
+}
+
+test "a lot's sentence numbers the candidates" {
+  var ballot = three_ann_lees()
+  ballot.settle(lot_of([5, 1, 3]))
+  expect ballot.pairs()[1..3].map(pair => "{pair}") == [
+    "Ann Lee (candidate 5) is above Ann Lee (candidate 1): both names tie, "
+      + "and the lot put them in this order.",
+    "Ann Lee (candidate 1) is above Ann Lée (candidate 3): both names tie, "
+      + "and the lot put them in this order.",
+  ]
+}
+
+test "a lot that moves nobody still settles its group, and no other" {
+  var ballot = two_groups()
+  ballot.settle(lot_of([2, 4]))
+  expect numbers(ballot.entries) == [2, 4, 1, 3]
+  expect decisions(ballot.pairs()) == [:lot, surname_at(1), :unresolved]
+  expect ballot.unsettled_groups().map(numbers) == [[1, 3]]
+  expect ballot != two_groups()
+}
+
+// Returns the message for a lot, and expects a refusal to leave the ballot as it was.
+fn refusal(ballot: Ballot, lot: [Int]) -> Text {
+  var tried = copy ballot
+  tried.settle(lot) catch problem {
+    expect tried == ballot
+    return "{problem}"
+  }
+
+  "accepted"
+}
+
+test "a lot needs each member of one group once, and nobody else" {
+  ballot = three_ann_lees()
+  expect refusal(ballot, lot_of([5, 1])) == "the lot is missing candidate 3"
+  expect refusal(ballot, lot_of([5, 1, 1, 3])) == "the lot repeats candidate 1"
+  expect refusal(ballot, lot_of([5, 1, 3, 4]))
+    == "the lot has candidate 4, who doesn't belong to the group of its first candidate"
+  expect refusal(ballot, lot_of([5, 1, 3, 9]))
+    == "the lot has candidate 9, but there's no such candidate"
+  expect refusal(ballot, lot_of([2]))
+    == "the lot has candidate 2, whose names don't both tie with anyone's"
+  expect refusal(ballot, lot_of([4, 5, 1, 3]))
+    == "the lot has candidate 4, whose names don't both tie with anyone's"
+  expect refusal(ballot, []) == "the lot has no candidates"
+}
+
+test "one lot can't settle two groups" {
+  var ballot = two_groups()
+  expect ballot.settle([1, 3, 0, 2]) fails :not_in_group(0)
+}
+
+test "a second lot is refused, even if it's the same as the first" {
+  var ballot = three_ann_lees()
+  ballot.settle(lot_of([5, 1, 3]))
+  expect refusal(ballot, lot_of([1, 3, 5]))
+    == "the group of candidate 1 has already been settled by a lot"
+  expect refusal(ballot, lot_of([5, 1, 3]))
+    == "the group of candidate 5 has already been settled by a lot"
+}
+
+test "a number that's far outside the list is refused like any other" {
+  expect refusal(ballot_of([]), [0]) == "the lot has candidate 1, but there's no such candidate"
+  expect refusal(two_groups(), [0, -1]) == "the lot has candidate 0, but there's no such candidate"
+  expect refusal(two_groups(), [Int.max_value()])
+    == "the lot has candidate 9223372036854775808, but there's no such candidate"
 }

@@ -41,6 +41,7 @@ fn printed_with(name: Str) -> List<Text> {
     printed.push("{candidate}")
     printed.push(sentence([candidate, other]))
     printed.push(sentence([other, candidate]))
+    printed.push(lot_sentence(candidate))
     printed.push(refusal(candidate, looked_up => if looked_up == name { "" } else { "A" }))
   }
 
@@ -50,6 +51,12 @@ fn printed_with(name: Str) -> List<Text> {
 
 fn sentence(candidates: [Candidate]) -> Text {
   "{Ballot(Alphabet(draw), candidates, _ => "A", _ => "A").pairs()[0]}"
+}
+
+fn lot_sentence(candidate: Candidate) -> Text {
+  var ballot = Ballot(Alphabet(draw), [candidate, candidate], _ => "A", _ => "A")
+  ballot.settle([1, 0])
+  "{ballot.pairs()[0]}"
 }
 
 fn expect_safely_printed(name: Str) {
