@@ -4,6 +4,9 @@
 // `Ballot(alphabet, candidates, surname_lookup, given_lookup)`. The ballot's `entries` are in
 // order, its `pairs()` say what decided between neighbors, and its `ties()` are the pairs that
 // share a surname.
+//
+// To rotate it, `settle` each of its `unsettled_groups()` by lot, and make a
+// `Contest(ballot, districts)`. That gives the `ballot(number)` for each district.
 
 pub module
 
@@ -13,6 +16,8 @@ must not panic
 import ./src/alphabet
 import ./src/ballot
 import ./src/comparison
+import ./src/contest
+import ./src/district
 import ./src/entry
 import ./src/key
 import ./src/lot
@@ -24,6 +29,8 @@ pub type Candidate = entry.Candidate
 
 // What comes out.
 pub type Ballot = ballot.Ballot
+pub type Contest = contest.Contest
+pub type DistrictBallot = district.DistrictBallot
 pub type Entry = entry.Entry
 pub type Key = key.Key
 pub type Letter = alphabet.Letter
@@ -31,10 +38,12 @@ pub type Pair = pair.Pair
 pub type Decision = pair.Decision
 pub type Position = comparison.Position
 
-// Why an alphabet, a name or a lot is refused.
+// Why an alphabet, a name, a lot or a rotation is refused.
 pub type AlphabetError = alphabet.AlphabetError
 pub type Miscount = alphabet.Miscount
 pub type NameError = entry.NameError
 pub type Field = entry.Field
 pub type KeyError = key.KeyError
 pub type LotError = lot.LotError
+pub type RotationError = contest.RotationError
+pub type UnknownDistrict = contest.UnknownDistrict

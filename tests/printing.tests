@@ -1,6 +1,6 @@
 // Names come from outside, and what's printed goes to a terminal or into a hearing's record.
 
-import ballotorder { Alphabet, Ballot, Candidate }
+import ballotorder { Alphabet, Ballot, Candidate, Contest }
 import text_search
 
 const draw = "RWQOJMVAHBSGZXNTCIEKUPDYFL"
@@ -42,6 +42,7 @@ fn printed_with(name: Str) -> List<Text> {
     printed.push(sentence([candidate, other]))
     printed.push(sentence([other, candidate]))
     printed.push(lot_sentence(candidate))
+    printed.push(rotation_refusal(candidate))
     printed.push(refusal(candidate, looked_up => if looked_up == name { "" } else { "A" }))
   }
 
@@ -53,8 +54,18 @@ fn sentence(candidates: [Candidate]) -> Text {
   "{Ballot(Alphabet(draw), candidates, _ => "A", _ => "A").pairs()[0]}"
 }
 
+fn with_namesake(candidate: Candidate) -> Ballot {
+  Ballot(Alphabet(draw), [candidate, candidate], _ => "A", _ => "A")
+}
+
+fn rotation_refusal(candidate: Candidate) -> Text {
+  ballot = with_namesake(candidate)
+  _ = Contest(ballot, [1]) catch problem { return "{problem}" }
+  "accepted"
+}
+
 fn lot_sentence(candidate: Candidate) -> Text {
-  var ballot = Ballot(Alphabet(draw), [candidate, candidate], _ => "A", _ => "A")
+  var ballot = with_namesake(candidate)
   ballot.settle([1, 0])
   "{ballot.pairs()[0]}"
 }

@@ -1,0 +1,80 @@
+// Rotating a ballot over a contest's districts.
+
+import ballotorder { Ballot, Contest, UnknownDistrict }
+import ./helpers { ballot_of, lot_of, numbers, three_ann_lees, two_groups }
+
+fn four_candidates() -> Ballot { ballot_of(["Bo Lee", "Al Ward", "Eva Martel", "Ana Martín"]) }
+
+fn surnames(contest: Contest, district: Int) -> Text {
+  contest.ballot(district).entries().map(entry => entry.candidate.surname).join(", ")
+}
+
+test "each higher district moves the top name to the bottom, whatever the gaps" {
+  contest = Contest(four_candidates(), [19, 12, 14])
+  expect contest.districts == [12, 14, 19]
+  expect surnames(contest, 12) == "Ward, Martín, Martel, Lee"
+  expect surnames(contest, 14) == "Martín, Martel, Lee, Ward"
+  expect surnames(contest, 19) == "Martel, Lee, Ward, Martín"
+}
+
+test "a full turn brings back the drawn order" {
+  contest = Contest(four_candidates(), [1, 2, 3, 4, 5, 6])
+  expect contest.ballot(5).entries() == four_candidates().entries
+  expect surnames(contest, 6) == "Martín, Martel, Lee, Ward"
+}
+
+test "a contest may have one candidate or none" {
+  districts = [1, 2, 3, 4, 5, 6]
+  district = each(1..7)
+  expect surnames(Contest(ballot_of(["Al Ward"]), districts), district) == "Ward"
+  expect Contest(ballot_of([]), districts).ballot(district).entries().is_empty()
+}
+
+fn refusal(ballot: Ballot, districts: [Int]) -> Text {
+  _ = Contest(ballot, districts) catch problem { return "{problem}" }
+  "accepted"
+}
+
+test "bad districts are refused, even before an unsettled group" {
+  ballot = each(four_candidates(), two_groups())
+  expect refusal(ballot, [3, 7, 3]) == "district 3 is repeated"
+  expect refusal(ballot, [2, 0]) == "district 0 has a number below 1"
+  expect refusal(ballot, []) == "the contest has no districts"
+}
+
+test "of several bad districts, the lowest is named" {
+  expect refusal(four_candidates(), [7, 7, 3, 3]) == "district 3 is repeated"
+  expect refusal(four_candidates(), [3, 3, 0, -4]) == "district -4 has a number below 1"
+}
+
+test "a district outside the contest is refused" {
+  contest = Contest(four_candidates(), [19, 12, 14])
+  number = each(13, 11, 20, 0, Int.min_value(), Int.max_value())
+  expect contest.ballot(number) fails UnknownDistrict { number }
+  expect "{UnknownDistrict { number: 13 }}" == "district 13 isn't in the contest"
+}
+
+test "a ballot isn't rotated until its group is settled" {
+  var ballot = three_ann_lees()
+  expect refusal(ballot, [1, 2, 3])
+    == "a lot is still needed for Ann Lee (candidate 1), Ann Lée (candidate 3), "
+      + "Ann Lee (candidate 5)"
+
+  ballot.settle(lot_of([5, 1, 3]))
+  expect numbers(Contest(ballot, [1, 2, 3]).ballot(3).entries()) == [1, 3, 4, 2, 5]
+}
+
+test "the topmost group that's still unsettled is named" {
+  var ballot = two_groups()
+  expect refusal(ballot, [1, 2])
+    == "a lot is still needed for Al Ward (candidate 2), Al Ward (candidate 4)"
+
+  ballot.settle(lot_of([2, 4]))
+  expect refusal(ballot, [1, 2])
+    == "a lot is still needed for Ann Lee (candidate 1), Ann Lee (candidate 3)"
+
+  ballot.settle(lot_of([3, 1]))
+  contest = Contest(ballot, [1, 2])
+  expect numbers(contest.ballot(1).entries()) == [2, 4, 3, 1]
+  expect numbers(contest.ballot(2).entries()) == [4, 3, 1, 2]
+}
