@@ -37,6 +37,7 @@ pub type Letter = alphabet.Letter
 pub type Pair = pair.Pair
 pub type Decision = pair.Decision
 pub type Position = comparison.Position
+pub type Rotation = pair.Rotation
 
 // Why an alphabet, a name, a lot or a rotation is refused.
 pub type AlphabetError = alphabet.AlphabetError

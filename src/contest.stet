@@ -3,6 +3,7 @@
 import ./ballot { Ballot }
 import ./district { DistrictBallot }
 import ./entry { Entry }
+import ./pair { Pair }
 
 // The districts are in rising order. Their ballots are made on request, and share the drawn order.
 pub type Contest { pub readonly drawn: Frozen<Ballot>, pub readonly districts: List<Int> }
@@ -58,3 +59,6 @@ pub fn Contest.ballot(self, district: Int) -> DistrictBallot fails UnknownDistri
   if @districts.get(turn) != district { fail UnknownDistrict { number: district } }
   DistrictBallot(@drawn, district, turn)
 }
+
+// Returns the ties of the drawn order, so that none is lost where a rotation parts two names.
+pub fn Contest.ties(self) -> List<Pair> { @drawn.ties() }

@@ -2,6 +2,7 @@
 
 import ./ballot { Ballot }
 import ./entry { Entry }
+import ./pair { Pair, Rotation }
 
 // It's the drawn order, with the first `moved` names taken from the top to the bottom.
 pub type DistrictBallot {
@@ -24,4 +25,19 @@ internal fn DistrictBallot.new(
 // Returns the candidates from the top down.
 pub fn DistrictBallot.entries(self) -> List<Entry> {
   @drawn.entries[@moved..] + @drawn.entries[..@moved]
+}
+
+// Returns each two neighbors, from the top down. They keep the decision that they have in the drawn
+// order, but where its last name is above its first, the decision is the rotation.
+pub fn DistrictBallot.pairs(self) -> List<Pair> {
+  var pairs = @drawn.pairs()
+  if @moved == 0 { return pairs }
+
+  // The rotation parts one pair of neighbors, and makes another.
+  entries = @drawn.entries
+  rotation = Rotation { district: @district, moved: @moved }
+  pairs.push(Pair.by_rotation(entries[entries.size - 1], entries[0], rotation))
+  pairs.rotate_left(@moved)
+  pairs.pop()
+  pairs
 }

@@ -7,10 +7,15 @@ import ./difference { Difference }
 import ./entry { Entry }
 import ./key { Key }
 
-// The last three cases are ties between surnames. If the given names tie too, the pair is
-// unresolved until its group's lot is entered, and the candidates are in the order that they were
-// entered.
-pub type Decision = surname(Position) | given_names(Position) | unresolved | lot
+pub type Decision =
+  | surname(Position)
+  | given_names(Position)  // The surnames tie.
+  | unresolved  // Both names tie, and the candidates are still in the order that they were entered.
+  | lot  // Both names tie, and their group has been settled.
+  | rotation(Rotation)  // In a district, the drawn order's last name is just above its first.
+
+// A district's number, and how many names are moved from the top to the bottom for it.
+pub data Rotation { district: Int, moved: Size }
 
 pub type Pair {
   pub readonly above: Entry,
@@ -20,11 +25,17 @@ pub type Pair {
   claim match @decision {
     :surname(position) => gives_way_at(@above.surname_key, @below.surname_key, position)
     :given_names(position) => gives_way_at(@above.given_key, @below.given_key, position)
-    :unresolved | :lot => true
+    :unresolved | :lot | :rotation(_) => true
   }
 
 // What a pair's sentence says, apart from its wording.
-type Reason = surnames(Difference) | given_names(Difference) | no_given_names | order_of_entry | lot
+type Reason =
+  | surnames(Difference)
+  | given_names(Difference)
+  | no_given_names
+  | order_of_entry
+  | lot
+  | rotation(Rotation)
 
 // This is internal because a pair only makes sense if it comes from a ballot.
 internal fn Pair.new(
@@ -48,6 +59,10 @@ internal fn Pair.new(
   Pair { above, below, decision }
 }
 
+internal fn Pair.by_rotation(take last: Entry, take first: Entry, rotation: Rotation) -> Pair {
+  Pair { above: last, below: first, decision: :rotation(rotation) }
+}
+
 // A pair prints as a sentence that can be read out at a hearing.
 Pair is Shown {
   fn text(self) -> Text {
@@ -59,6 +74,10 @@ Pair is Shown {
       :order_of_entry =>
         "{tie}, and given names don't settle it, so they're in the order they were entered"
       :lot => "both names tie, and the lot put them in this order"
+      :rotation(Rotation { district, moved }) => {
+        names = if moved == 1 { "1 name" } else { "{moved} names" }
+        "the rotation for district {district} moves {names} from the top to the bottom"
+      }
     }
 
     if @decision is :lot {
@@ -70,6 +89,8 @@ Pair is Shown {
 }
 
 fn Pair.reason(self) -> Reason {
+  claim if @decision is :rotation(rotation) { result == :rotation(rotation) }
+
   // `Ballot.pairs` claims that each pair is justified, so no false reason is ever read out.
   claim every alphabet: Alphabet {
     every is_settled: Bool {
@@ -83,10 +104,11 @@ fn Pair.reason(self) -> Reason {
     :given_names(position) => :given_names(Difference(@above.given_key, @below.given_key, position))
     :unresolved => :order_of_entry
     :lot => :lot
+    :rotation(rotation) => :rotation(rotation)
   }
 }
 
-// Whether the decision is the true reason for this order.
+// Whether the decision is the true reason for this order on the drawn ballot.
 pub spec fn Pair.is_justified(self, alphabet: Alphabet, is_settled: Bool) -> Bool {
   surnames_tie = @above.surname_key == @below.surname_key
   match @decision {
@@ -98,6 +120,7 @@ pub spec fn Pair.is_justified(self, alphabet: Alphabet, is_settled: Bool) -> Boo
       and @above.index < @below.index
       and not is_settled
     :lot => surnames_tie and @above.given_key == @below.given_key and is_settled
+    :rotation(_) => false
   }
 }
 
@@ -115,5 +138,6 @@ spec fn Pair.bears_out(self, reason: Reason, alphabet: Alphabet, is_settled: Boo
       and @above.index < @below.index
       and not is_settled
     :lot => surnames_tie and @above.given_key == @below.given_key and is_settled
+    :rotation(_) => false
   }
 }

@@ -41,7 +41,7 @@ fn printed_with(name: Str) -> List<Text> {
     printed.push("{candidate}")
     printed.push(sentence([candidate, other]))
     printed.push(sentence([other, candidate]))
-    printed.push(lot_sentence(candidate))
+    printed.append(lot_and_rotation_sentences(candidate))
     printed.push(rotation_refusal(candidate))
     printed.push(refusal(candidate, looked_up => if looked_up == name { "" } else { "A" }))
   }
@@ -64,10 +64,11 @@ fn rotation_refusal(candidate: Candidate) -> Text {
   "accepted"
 }
 
-fn lot_sentence(candidate: Candidate) -> Text {
+fn lot_and_rotation_sentences(candidate: Candidate) -> List<Text> {
   var ballot = with_namesake(candidate)
   ballot.settle([1, 0])
-  "{ballot.pairs()[0]}"
+  contest = Contest(ballot, [1, 2])
+  [1, 2].map(district => "{contest.ballot(district).pairs()[0]}")
 }
 
 fn expect_safely_printed(name: Str) {

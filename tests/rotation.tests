@@ -1,7 +1,9 @@
 // Rotating a ballot over a contest's districts.
 
-import ballotorder { Ballot, Contest, UnknownDistrict }
-import ./helpers { ballot_of, lot_of, numbers, three_ann_lees, two_groups }
+import ballotorder { Ballot, Contest, Decision, Rotation, UnknownDistrict }
+import ./helpers {
+  ballot_of, decisions, given_names_at, lot_of, numbers, surname_at, three_ann_lees, two_groups,
+}
 
 fn four_candidates() -> Ballot { ballot_of(["Bo Lee", "Al Ward", "Eva Martel", "Ana Martín"]) }
 
@@ -77,4 +79,55 @@ test "the topmost group that's still unsettled is named" {
   contest = Contest(ballot, [1, 2])
   expect numbers(contest.ballot(1).entries()) == [2, 4, 3, 1]
   expect numbers(contest.ballot(2).entries()) == [4, 3, 1, 2]
+}
+
+fn rotation(district: Int, moved: Size) -> Decision { :rotation(Rotation { district, moved }) }
+
+test "neighbors keep their decisions, and the rotation decides where the last is above the first" {
+  contest = Contest(four_candidates(), [19, 12, 14])
+  expect contest.ballot(12).pairs() == four_candidates().pairs()
+
+  in_19 = contest.ballot(19).pairs()
+  expect decisions(in_19) == [surname_at(1), rotation(19, 2), surname_at(1)]
+  expect "{in_19[1]}"
+    == "Bo Lee is above Al Ward: the rotation for district 19 moves 2 names "
+      + "from the top to the bottom."
+
+  in_14 = contest.ballot(14).pairs()
+  expect decisions(in_14) == [surname_at(5), surname_at(1), rotation(14, 1)]
+  expect "{in_14[2]}"
+    == "Bo Lee is above Al Ward: the rotation for district 14 moves 1 name "
+      + "from the top to the bottom."
+}
+
+test "full turns aren't counted" {
+  contest = Contest(four_candidates(), [1, 2, 3, 4, 5, 6])
+  expect contest.ballot(5).pairs() == four_candidates().pairs()
+  expect "{contest.ballot(6).pairs()[2]}".contains("for district 6 moves 1 name from")
+}
+
+test "a district with one candidate or none has no pairs" {
+  contest = Contest(each(ballot_of(["Al Ward"]), ballot_of([])), [1, 2, 3, 4, 5, 6])
+  expect contest.ballot(each(1..7)).pairs().is_empty()
+}
+
+test "a tie is reported even where a rotation parts the two names" {
+  var ballot = three_ann_lees()
+  ballot.settle(lot_of([5, 1, 3]))
+  contest = Contest(ballot, [1, 2, 3])
+  expect decisions(contest.ballot(3).pairs())
+    == [:lot, given_names_at(1), rotation(3, 2), surname_at(1)]
+  expect contest.ties().map(tie => numbers([tie.above, tie.below])) == [[5, 1], [1, 3], [3, 4]]
+}
+
+test "namesakes whom a rotation swaps aren't said to be in their lot's order" {
+  var ballot = ballot_of(["Ann Lee", "Ann Lee"])
+  ballot.settle(lot_of([2, 1]))
+  contest = Contest(ballot, [1, 2000])
+  expect contest.ballot(2000).pairs().map(pair => "{pair}") == [
+    "Ann Lee is above Ann Lee: the rotation for district 2000 moves 1 name "
+      + "from the top to the bottom.",
+  ]
+
+  expect decisions(contest.ties()) == [:lot]
 }
