@@ -31,6 +31,7 @@ pub type Candidate = entry.Candidate
 pub type Ballot = ballot.Ballot
 pub type Contest = contest.Contest
 pub type DistrictBallot = district.DistrictBallot
+pub type FirstPlaces = contest.FirstPlaces
 pub type Entry = entry.Entry
 pub type Key = key.Key
 pub type Letter = alphabet.Letter

@@ -8,6 +8,9 @@ import ./pair { Pair }
 // The districts are in rising order. Their ballots are made on request, and share the drawn order.
 pub type Contest { pub readonly drawn: Frozen<Ballot>, pub readonly districts: List<Int> }
 
+// A candidate, and the districts where they're at the top of the ballot, in rising order.
+pub data FirstPlaces { entry: Entry, districts: List<Int> }
+
 pub type RotationError =
   | no_districts
   | district_below_one(Int)
@@ -62,3 +65,11 @@ pub fn Contest.ballot(self, district: Int) -> DistrictBallot fails UnknownDistri
 
 // Returns the ties of the drawn order, so that none is lost where a rotation parts two names.
 pub fn Contest.ties(self) -> List<Pair> { @drawn.ties() }
+
+// Returns where each candidate is first, with the candidates in the drawn order.
+pub fn Contest.first_places(self) -> List<FirstPlaces> {
+  var places = @drawn.entries.map(entry => FirstPlaces { entry, districts: [] })
+  if places.is_empty() { return places }
+  for turn, district in @districts { places[turn % places.size].districts.push(district) }
+  places
+}

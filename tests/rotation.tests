@@ -131,3 +131,22 @@ test "namesakes whom a rotation swaps aren't said to be in their lot's order" {
 
   expect decisions(contest.ties()) == [:lot]
 }
+
+fn first_places(ballot: Ballot, districts: [Int]) -> List<Text> {
+  Contest(ballot, districts)
+    .first_places()
+    .map(first => "{first.entry.candidate.surname} {first.districts}")
+}
+
+test "each candidate has the districts where they're first, even if there are none" {
+  expect first_places(four_candidates(), [19, 12, 14])
+    == ["Ward [12]", "Martín [14]", "Martel [19]", "Lee []"]
+}
+
+test "with more districts than candidates, the top goes round again" {
+  districts = [1, 2, 3, 4, 5, 6]
+  expect first_places(four_candidates(), districts)
+    == ["Ward [1, 5]", "Martín [2, 6]", "Martel [3]", "Lee [4]"]
+  expect first_places(ballot_of(["Al Ward"]), districts) == ["Ward [1, 2, 3, 4, 5, 6]"]
+  expect first_places(ballot_of([]), districts).is_empty()
+}
