@@ -1,0 +1,202 @@
+// Compares lots and rotation with a plain model, and looks for unfairness.
+// The model starts from the ballot as it is before any lot, which model.tests checks.
+
+import ballotorder { Ballot, Contest, Entry, FirstPlaces, LotError }
+import random
+import ./helpers { ballot_of, numbers }
+
+// With so few names, most lists have several groups.
+table Name | text: Str {
+  ann_lee  | "Ann Lee"
+  accented | "Ann Lée"
+  bo_lee   | "Bo Lee"
+  lee      | "Lee"
+  ann_ward | "Ann Ward"
+}
+
+fn names_of(entry: Entry) -> Text { "{entry.surname_key}, {entry.given_key}" }
+
+// Returns the index of everyone whose names tie with this candidate's, from the top down.
+fn namesakes(entries: [Entry], of: Entry) -> List<Int> {
+  entries.filter(entry => names_of(entry) == names_of(of)).map(entry => Int(entry.index))
+}
+
+data Model { entries: List<Entry>, settled: List<Text> = [] }
+
+fn Model.groups(self) -> List<List<Int>> {
+  var groups = List<List<Int>>()
+  for entry in @entries {
+    group = namesakes(@entries, entry)
+    if group.size >= 2 and not @settled.has(names_of(entry)) { groups.push_unique(group) }
+  }
+
+  groups
+}
+
+fn Model.settle(edit self, lot: [Int]) -> Bool {
+  group = @groups().first_where(each => each.sorted() == lot.sorted()) else return false
+  drawn = lot.map(index => @entries.first_where(entry => entry.index == index) else panic("listed"))
+  var next = 0
+  for edit entry in @entries {
+    if group.has(entry.index) {
+      entry = drawn[next]
+      next += 1
+    }
+  }
+
+  @settled.push(names_of(drawn[0]))
+  true
+}
+
+// Whether a refusal names a fault that's really there.
+fn Model.bears_out(self, problem: LotError, lot: [Int]) -> Bool {
+  first = lot.first() else return problem == :empty
+  member = @entries.first_where(entry => entry.index == first)
+    else return problem == :no_such_candidate(first)
+
+  group = namesakes(@entries, member)
+  match problem {
+    :empty => false
+    :no_such_candidate(index) => lot.has(index) and not @entries.any(entry => entry.index == index)
+    :in_no_group(index) => group == [index]
+    :not_in_group(index) => lot.has(index) and not group.has(index)
+    :repeated(index) => lot.count(each => each == index) > 1
+    :missing(index) => group.has(index) and not lot.has(index)
+    :already_settled(index) => index == first and @settled.has(names_of(member))
+  }
+}
+
+type Slip = no_slip | leave_out | add(u8) | substitute(u8)
+
+test "any series of lots, good or bad, is handled as in the model" (
+  names: List<Name>,
+  steps: List<(u8, Slip)>,
+  seed: u16,
+) {
+  var ballot = ballot_of(names.map(name => name.text)), rng = random.new(seed)
+  var model = Model { entries: ballot.entries }
+  for (place, slip) in steps {
+    member = model.entries.get(place % (names.size + 1))
+    var lot = member.map(entry => namesakes(model.entries, entry)) else []
+    if slip is :leave_out | :substitute(_) { lot.pop() }
+    if slip is :add(index) | :substitute(index) { lot.push(index % (names.size + 2) - 1) }
+    rng.shuffle(edit lot)
+
+    is_good = model.settle(lot)
+    var was_accepted = true
+    ballot.settle(lot) catch problem {
+      was_accepted = false
+      expect model.bears_out(problem, lot)
+    }
+
+    expect was_accepted == is_good
+    expect ballot.entries == model.entries
+    expect ballot.unsettled_groups().map(group => group.map(entry => Int(entry.index)))
+      == model.groups()
+    for pair in ballot.pairs() {
+      is_tie = names_of(pair.above) == names_of(pair.below)
+      is_settled = model.settled.has(names_of(pair.above))
+      expect (pair.decision is :lot) == (is_tie and is_settled)
+      expect (pair.decision is :unresolved) == (is_tie and not is_settled)
+    }
+  }
+}
+
+// Each person is a name and a lot number. Within a group, the lower lot number is drawn first.
+fn settled_ballot(people: [(Name, Int)]) -> Ballot {
+  var ballot = ballot_of(people.map(((name, _)) => name.text))
+  for group in ballot.unsettled_groups() {
+    ballot.settle(group.map(entry => Int(entry.index)).sorted_by(index => people[index].1))
+  }
+
+  ballot
+}
+
+fn people_of(names: [Name], seed: u16) -> List<(Name, Int)> {
+  var people = List.filled_by(names.size, i => (names[i], i)), rng = random.new(seed)
+  rng.shuffle(edit people)
+  people
+}
+
+// The numbers are all different and at least 1, and there's at least one.
+fn districts_of(first: u8, others: [u8]) -> List<Int> {
+  Set.of(([first] + others).map(number => Int(number) + 1)).keys()
+}
+
+test "every district's order, sentences and first name are as in the model" (
+  names: List<Name>,
+  first: u8,
+  others: List<u8>,
+  seed: u16,
+) {
+  drawn = settled_ballot(people_of(names, seed))
+  districts = districts_of(first, others)
+  contest = Contest(drawn, districts)
+  drawn_pairs = drawn.pairs()
+
+  var order = copy drawn.entries, moved = 0, firsts = Map<Int, List<Int>>()
+  for district in districts.sorted() {
+    ballot = contest.ballot(district)
+    expect ballot.district == district and ballot.entries() == order
+
+    pairs = ballot.pairs()
+    expect pairs.size == max(order.size - 1, 0)
+    for i, pair in pairs {
+      expect pair.above == order[i] and pair.below == order[i + 1]
+      if drawn_pairs.first_where(each => each.above == pair.above) is some(kept) {
+        expect pair == kept
+      } else {
+        expect "{pair}"
+          == "{order[i].candidate} is above {order[i + 1].candidate}: the rotation for district "
+            + "{district} moves {moved.with_noun("name")} from the top to the bottom."
+      }
+    }
+
+    if not order.is_empty() {
+      top = order.remove(0)
+      firsts.get_or_insert(top.index, []).push(district)
+      order.push(top)
+      moved = if order == drawn.entries { 0 } else { moved + 1 }
+    }
+  }
+
+  expect contest.ties() == drawn.ties()
+  expect contest.first_places()
+    == drawn.entries.map(entry => FirstPlaces { entry, districts: firsts.get(entry.index) else [] })
+}
+
+test "everyone is on every ballot once, and holds each place as often as anyone, to within one" (
+  names: List<Name>,
+  first: u8,
+  others: List<u8>,
+) {
+  districts = districts_of(first, others)
+  contest = Contest(settled_ballot(people_of(names, 0)), districts)
+  orders = districts.map(district => numbers(contest.ballot(district).entries()))
+  everyone = List.filled_by(names.size, index => index + 1)
+  expect orders.all(order => order.sorted() == everyone)
+  for place in 0..names.size {
+    times = everyone.map(number => orders.count(order => order[place] == number)).sorted()
+    expect times[times.size - 1] - times[0] <= 1
+  }
+}
+
+test "no district's order depends on the order in which candidates or districts were entered" (
+  names: List<Name>,
+  first: u8,
+  others: List<u8>,
+  seed: u16,
+) {
+  people = people_of(names, 0)
+  districts = districts_of(first, others)
+  var other_people = copy people, other_districts = copy districts, rng = random.new(seed)
+  rng.shuffle(edit other_people)
+  rng.shuffle(edit other_districts)
+
+  one = Contest(settled_ballot(people), districts)
+  other = Contest(settled_ballot(other_people), other_districts)
+  for district in districts {
+    expect one.ballot(district).entries().map(entry => people[entry.index])
+      == other.ballot(district).entries().map(entry => other_people[entry.index])
+  }
+}
