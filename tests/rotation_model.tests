@@ -68,9 +68,13 @@ fn Model.bears_out(self, problem: LotError, lot: [Int]) -> Bool {
 
 type Slip = no_slip | leave_out | add(u8) | substitute(u8)
 
+// The model searches the whole list for each candidate at each step, so long lists are too slow.
+type FewNames = List<Name> where it.size <= 24
+type Steps = List<(u8, Slip)> where it.size <= 40
+
 test "any series of lots, good or bad, is handled as in the model" (
-  names: List<Name>,
-  steps: List<(u8, Slip)>,
+  names: FewNames,
+  steps: Steps,
   seed: u16,
 ) {
   var ballot = ballot_of(names.map(name => name.text)), rng = random.new(seed)
