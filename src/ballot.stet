@@ -18,6 +18,16 @@ pub type Ballot {
     }
   }
 
+  // A group is settled as a whole.
+  claim every j in 0..@entries.size {
+    every i in 0..j {
+      if have_same_keys(@entries[i], @entries[j]) { @is_settled[i] == @is_settled[j] }
+    }
+  }
+
+  claim @entries.all_distinct(entry => entry.index)
+  claim every entry in @entries { entry.index < @entries.size }
+
 Ballot is Equal
 
 // Puts the candidates in ballot order. Each lookup turns a name into its collation letters, which
@@ -106,6 +116,7 @@ pub fn Ballot.settle(edit self, lot: [Int]) fails LotError {
     fail :no_such_candidate(index)
   }
 
+  proof pigeonhole_in_range(@entries, entry => entry.index, 0, @entries.size)
   member = @entries.first_where(entry => entry.index == first) else panic("everyone is entered")
   start = @entries.find_where(entry => entry.ties_fully_with(member)) else panic("they tie")
   end = @end_of_tie(start)
@@ -122,8 +133,17 @@ pub fn Ballot.settle(edit self, lot: [Int]) fails LotError {
 fn Ballot.end_of_tie(self, place: Size) -> Size {
   require place < @entries.size
 
+  claim place < result <= @entries.size
+  claim every i in place..@entries.size { have_same_keys(@entries[i], @entries[place]) == (i < result) }
+
   for below in place + 1..@entries.size {
-    if not @entries[below].ties_fully_with(@entries[place]) { return below }
+    if not @entries[below].ties_fully_with(@entries[place]) {
+      prove every i in below + 1..@entries.size { not have_same_keys(@entries[i], @entries[place]) } by {
+        tied_candidates_are_adjacent(self, place, below, i)
+      }
+
+      return below
+    }
   }
 
   @entries.size

@@ -32,8 +32,31 @@ fn named(index: Int) -> Text { "candidate {i128(index) + 1}" }
 
 // Returns a group's members in the order that the lot drew them.
 pub fn in_order_drawn(group: [Entry], lot: [Int]) -> List<Entry> fails LotError {
+  spec is_distinct = group.all_distinct(member => member.index)
+
+  claim if is_distinct { succeeds == has_each_member_once(lot, group) }
+  claim if succeeds { is_permutation(result, group) }
+  claim if succeeds { result.size == lot.size and every i, member in result { member.index == lot[i] } }
+  claim if fails problem {
+    match problem {
+      :repeated(index) => is_repeated(lot, index)
+      :not_in_group(index) => lot.has(index) and not has_member(group, index)
+      :missing(index) => has_member(group, index) and if is_distinct { not lot.has(index) }
+      else => false
+    }
+  }
+
   var drawn = List<Entry>(), left = copy group
-  for index in lot {
+  for done, index in lot {
+    invariant is_permutation(drawn + left, group)
+    invariant drawn.size == done and every i, member in drawn { member.index == lot[i] }
+    invariant every member in left { group.has(member) }
+    invariant every i in 0..done { has_member(group, lot[i]) }
+    invariant every member in group { left.has(member) or lot[..done].has(member.index) }
+    invariant if is_distinct { left.all_distinct(member => member.index) }
+    invariant if is_distinct { every member in left { every i in 0..done { lot[i] != member.index } } }
+    invariant if is_distinct { lot[..done].all_distinct(each => each) }
+
     at = left.find_where(member => member.index == index) else {
       if group.any(member => member.index == index) { fail :repeated(index) }
       fail :not_in_group(index)
@@ -44,4 +67,18 @@ pub fn in_order_drawn(group: [Entry], lot: [Int]) -> List<Entry> fails LotError 
 
   if left.first() is some(member) { fail :missing(member.index) }
   drawn
+}
+
+pub spec fn has_member(group: [Entry], index: Int) -> Bool {
+  any member in group { member.index == index }
+}
+
+pub spec fn is_repeated(lot: [Int], index: Int) -> Bool {
+  any j in 0..lot.size { any i in 0..j { lot[i] == index and lot[j] == index } }
+}
+
+pub spec fn has_each_member_once(lot: [Int], group: [Entry]) -> Bool {
+  lot.all_distinct(index => index)
+    and (every member in group { lot.has(member.index) })
+    and every index in lot { has_member(group, index) }
 }
