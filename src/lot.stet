@@ -36,7 +36,10 @@ pub fn in_order_drawn(group: [Entry], lot: [Int]) -> List<Entry> fails LotError 
 
   claim if is_distinct { succeeds == has_each_member_once(lot, group) }
   claim if succeeds { is_permutation(result, group) }
-  claim if succeeds { result.size == lot.size and every i, member in result { member.index == lot[i] } }
+  claim if succeeds {
+    result.size == lot.size and every i, member in result { member.index == lot[i] }
+  }
+
   claim if fails problem {
     match problem {
       :repeated(index) => is_repeated(lot, index)
@@ -54,7 +57,12 @@ pub fn in_order_drawn(group: [Entry], lot: [Int]) -> List<Entry> fails LotError 
     invariant every i in 0..done { has_member(group, lot[i]) }
     invariant every member in group { left.has(member) or lot[..done].has(member.index) }
     invariant if is_distinct { left.all_distinct(member => member.index) }
-    invariant if is_distinct { every member in left { every i in 0..done { lot[i] != member.index } } }
+    invariant if is_distinct {
+      every member in left {
+        every i in 0..done { lot[i] != member.index }
+      }
+    }
+
     invariant if is_distinct { lot[..done].all_distinct(each => each) }
 
     at = left.find_where(member => member.index == index) else {
@@ -74,7 +82,9 @@ pub spec fn has_member(group: [Entry], index: Int) -> Bool {
 }
 
 pub spec fn is_repeated(lot: [Int], index: Int) -> Bool {
-  any j in 0..lot.size { any i in 0..j { lot[i] == index and lot[j] == index } }
+  any j in 0..lot.size {
+    any i in 0..j { lot[i] == index and lot[j] == index }
+  }
 }
 
 pub spec fn has_each_member_once(lot: [Int], group: [Entry]) -> Bool {
