@@ -8,7 +8,7 @@ import ./pair { Pair, Rotation }
 pub type DistrictBallot {
   pub readonly district: Int,
   pub readonly moved: Size,
-  drawn: Frozen<Ballot>,
+  pub readonly drawn: Frozen<Ballot>,
 }
   claim @moved == 0 or @moved < @drawn.entries.size
 
@@ -24,12 +24,30 @@ internal fn DistrictBallot.new(
 
 // Returns the candidates from the top down.
 pub fn DistrictBallot.entries(self) -> List<Entry> {
+  claim is_permutation(result, @drawn.entries)
+  claim result == @drawn.entries[@moved..] + @drawn.entries[..@moved]
+
   @drawn.entries[@moved..] + @drawn.entries[..@moved]
 }
 
 // Returns each two neighbors, from the top down. They keep the decision that they have in the drawn
 // order, but where its last name is above its first, the decision is the rotation.
 pub fn DistrictBallot.pairs(self) -> List<Pair> {
+  spec order = @entries()
+  spec size = @drawn.entries.size
+
+  claim result.size == max(size - 1, 0)
+  claim every i, pair in result { pair.above == order[i] and pair.below == order[i + 1] }
+  claim every i, pair in result {
+    if pair.above == @drawn.entries[size - 1] {
+      // The names below this pair are those that were moved from the top.
+      pair.decision == :rotation(Rotation { district: @district, moved: @moved })
+        and order[i + 1..] == @drawn.entries[..@moved]
+    } else {
+      @drawn.pairs().has(pair)
+    }
+  }
+
   var pairs = @drawn.pairs()
   if @moved == 0 { return pairs }
 
