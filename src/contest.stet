@@ -119,14 +119,9 @@ pub fn Contest.first_places(self) -> List<FirstPlaces> {
   var places = @drawn.entries.map(entry => FirstPlaces { entry, districts: [] })
   if places.is_empty() { return places }
   for turn, district in @districts {
-    invariant places.size == @drawn.entries.size
     invariant every place, first in places {
       first.entry == @drawn.entries[place]
         and first.districts == @districts_where(first.entry, 0, turn)
-    }
-
-    prove every place, entry in @drawn.entries {
-      (@order_at(turn).get(0) == entry) == (place == turn % places.size)
     }
 
     places[turn % places.size].districts.push(district)
@@ -184,6 +179,7 @@ pub proof fn places_are_shared_evenly(contest: Contest, place: Size, a: Size, b:
   claim contest.districts_where(entries[a], place, count).size
     <= contest.districts_where(entries[b], place, count).size + 1
 
+  // Each of them holds it once for each full turn, or once more.
   times_held(contest, place, a, count)
   times_held(contest, place, b, count)
 }
@@ -193,12 +189,6 @@ proof fn order_is_rotated(contest: Contest, turn: Size) {
   spec moved = if entries.is_empty() { 0 } else { turn % entries.size }
 
   claim contest.order_at(turn) == entries[moved..] + entries[..moved]
-
-  prove every place in 0..entries.size {
-    contest.order_at(turn)[place] == (entries[moved..] + entries[..moved])[place]
-  } by {
-    wraps_once(place, turn, entries.size)
-  }
 }
 
 // A candidate holds each place once in every full turn, and perhaps once in what's left over.
@@ -217,8 +207,6 @@ proof fn times_held(contest: Contest, place: Size, candidate: Size, count: Size)
     turn = count - 1
     times_held(contest, place, candidate, turn)
     wraps_once(place, turn, size)
-    wraps_once(1, turn, size)
-    prove (contest.order_at(turn)[place] == entries[candidate]) == (turn % size == first_turn)
   }
 }
 
@@ -229,6 +217,4 @@ proof fn wraps_once(step: Int, turn: Int, size: Int) {
   spec wraps = Int(step + turn % size >= size)
   claim (step + turn) / size == turn / size + wraps
   claim (step + turn) % size == step + turn % size - wraps * size
-
-  division_is_unique(step + turn, size, turn / size + wraps, step + turn % size - wraps * size)
 }

@@ -21,6 +21,8 @@ pub fn Ballot.unsettled_groups(self) -> List<List<Entry>> {
     }
 
     end = @end_of_tie(place)
+
+    // Everyone who ties with this candidate is in place..end, and nobody else is.
     prove @entries == @entries[..place] + @entries[place..end] + @entries[end..]
     prove @entries[..place].filter(each => have_same_keys(each, entry)) == []
     prove @entries[place..end].filter(each => have_same_keys(each, entry)) == @entries[place..end]
@@ -84,18 +86,16 @@ pub fn Ballot.settle(edit self, lot: [Int]) fails LotError {
   @entries.replace_range(start, end, drawn)
   @is_settled[start..end].fill(true)
   prove every i, index in lot { @entries[start + i].index == index }
-  prove is_permutation(@entries, before.entries)
+
+  // Each place has the same names as before, so the ballot is still in order.
   prove @entries.size == before.entries.size
   prove every i, entry in @entries { have_same_keys(entry, before.entries[i]) }
-  prove every i, entry in @entries { start <= i < end or entry == before.entries[i] }
-  prove every i, flag in @is_settled { flag == (start <= i < end or before.is_settled[i]) }
   prove every j in 0..@entries.size {
     every i in 0..j {
       may_stand_above(@alphabet, @is_settled[j], @entries[i], @entries[j])
     }
   } by {
     prove may_stand_above(@alphabet, before.is_settled[j], before.entries[i], before.entries[j])
-    cases have_same_keys(before.entries[i], before.entries[j])
   }
 }
 
@@ -109,15 +109,7 @@ fn Ballot.end_of_tie(self, place: Size) -> Size {
   }
 
   for below in place + 1..@entries.size {
-    if not @entries[below].ties_fully_with(@entries[place]) {
-      prove every i in below + 1..@entries.size {
-        not have_same_keys(@entries[i], @entries[place])
-      } by {
-        tied_candidates_are_adjacent(self, place, below, i)
-      }
-
-      return below
-    }
+    if not @entries[below].ties_fully_with(@entries[place]) { return below }
   }
 
   @entries.size

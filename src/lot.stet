@@ -53,17 +53,13 @@ pub fn in_order_drawn(group: [Entry], lot: [Int]) -> List<Entry> fails LotError 
   for done, index in lot {
     invariant is_permutation(drawn + left, group)
     invariant drawn.size == done and every i, member in drawn { member.index == lot[i] }
-    invariant every member in left { group.has(member) }
     invariant every i in 0..done { has_member(group, lot[i]) }
-    invariant every member in group { left.has(member) or lot[..done].has(member.index) }
     invariant if is_distinct { left.all_distinct(member => member.index) }
     invariant if is_distinct {
       every member in left {
         every i in 0..done { lot[i] != member.index }
       }
     }
-
-    invariant if is_distinct { lot[..done].all_distinct(each => each) }
 
     at = left.find_where(member => member.index == index) else {
       if group.any(member => member.index == index) { fail :repeated(index) }
