@@ -2,7 +2,8 @@
 
 A Stet package that orders the candidates on a ballot by an alphabet that was drawn at random. It
 says which letter decided between each two neighbors, so that the order can be explained at a public
-hearing, and it reports every tie.
+hearing, and it reports every tie. It also takes the result of drawing lots among candidates whose
+names both tie, and rotates the ballot from district to district.
 
 Add it to your program with `stet add PATH_TO_THIS_FOLDER elections/ballotorder`.
 
@@ -40,6 +41,67 @@ Eva Martel is above Inés Núñez: MARTEL and NUNEZ first differ at letter 1, wh
 
 demo/main.stet is a longer example, with particles such as "de la", hyphens and a tie.
 
+## Lots and rotation, step by step
+
+The top of a ballot wins votes, so an office may give each district a different name there. First it
+has to draw lots among any candidates whom the alphabet can't tell apart.
+
+```stet
+import elections/ballotorder { Alphabet, Ballot, Candidate, Contest }
+import text_search
+
+fn letters(name: Str) -> Text { text_search.fold(name).replace(" ", "") }
+
+fn main() {
+  candidates: List<Candidate> = [
+    Candidate { surname: "Lee", given_names: "Ann" },
+    Candidate { surname: "Ward", given_names: "Al" },
+    Candidate { surname: "Lée", given_names: "Ann" },
+  ]
+
+  var ballot = Ballot(Alphabet("RWQOJMVAHBSGZXNTCIEKUPDYFL"), candidates, letters, letters)
+
+  // 1. Find who needs a lot. People number the candidates from 1, but an index counts from 0.
+  for group in ballot.unsettled_groups() {
+    Console.print("Draw lots among candidates {group.map(member => member.index + 1)}")
+  }
+
+  // 2. Enter each lot. Here the office drew candidate 3, and then candidate 1.
+  ballot.settle([3, 1].map(number => number - 1))
+
+  // 3. Rotate the ballot over the districts, and print each one's ballot with its reasons.
+  contest = Contest(ballot, [19, 12, 14])
+  for number in contest.districts {
+    district = contest.ballot(number)
+    names = district.entries().map(entry => "{entry.candidate}")
+    Console.print("District {number}: {names.join(", ")}")
+    for pair in district.pairs() { Console.print("  {pair}") }
+  }
+
+  // 4. Report the ties, once for the whole contest, and where each candidate is first.
+  for tie in contest.ties() { Console.print("Tie: {tie}") }
+  for first in contest.first_places() {
+    Console.print("{first.entry.candidate} is first in {first.districts}")
+  }
+}
+```
+```text
+Draw lots among candidates [1, 3]
+District 12: Al Ward, Ann Lée, Ann Lee
+  Al Ward is above Ann Lée: WARD and LEE first differ at letter 1, where W was drawn before L.
+  Ann Lée (candidate 3) is above Ann Lee (candidate 1): both names tie, and the lot put them in this order.
+District 14: Ann Lée, Ann Lee, Al Ward
+  Ann Lée (candidate 3) is above Ann Lee (candidate 1): both names tie, and the lot put them in this order.
+  Ann Lee is above Al Ward: the rotation for district 14 moves 1 name from the top to the bottom.
+District 19: Ann Lee, Al Ward, Ann Lée
+  Ann Lee is above Al Ward: the rotation for district 19 moves 2 names from the top to the bottom.
+  Al Ward is above Ann Lée: WARD and LEE first differ at letter 1, where W was drawn before L.
+Tie: Ann Lée (candidate 3) is above Ann Lee (candidate 1): both names tie, and the lot put them in this order.
+Al Ward is first in [12]
+Ann Lée is first in [14]
+Ann Lee is first in [19]
+```
+
 ## Using it
 
 | Call | What it does |
@@ -49,17 +111,31 @@ demo/main.stet is a longer example, with particles such as "de la", hyphens and 
 | `ballot.entries` | The candidates from the top down. Each entry also has its `index` in your list, and the keys that it was sorted by. |
 | `ballot.pairs()` | Each two neighbors, as `above`, `below` and a `decision`. A pair prints as a sentence. |
 | `ballot.ties()` | The pairs whose surnames tie exactly. |
+| `ballot.unsettled_groups()` | The groups that still need a lot, from the top down, each as a list of entries. |
+| `ballot.settle(lot)` | Puts one group in the order drawn. The lot has each member's `index`, **counted from 0**. It fails with a `LotError`, and changes nothing, unless it has each member of one unsettled group once, and nobody else. |
+| `Contest(ballot, districts)` | Rotates the ballot over the districts' numbers, which may be in any order and have gaps. It fails with a `RotationError` if there are none, if one is repeated or below 1, or else if a group is unsettled. |
+| `contest.districts`, `contest.drawn` | The districts' numbers in rising order, and the ballot in the drawn order. |
+| `contest.ballot(number)` | That district's ballot, which has `entries()` and `pairs()`. It fails with `UnknownDistrict` for a number outside the contest. |
+| `contest.ties()` | The drawn order's ties, including those that a rotation parts. |
+| `contest.first_places()` | For each candidate in the drawn order, their `entry` and the `districts` where they're first, in rising order. |
 
 A **lookup** turns a name into its key: letters from A to Z in either case, with `-` between parts.
 It has to deal with everything else, so to treat a space as a break between parts, return a hyphen
 for it. It may read a table, and it may fail, but it can't change the candidate list. If both
 lookups can fail, they need the same type of failure.
 
-A **decision** is `:surname(position)`, `:given_names(position)` or `:unresolved`. A position has a
-`part` and a `letter`, which count from 1 in the key, so the J of SMITH-JONES is part 2, letter 1.
-If a pair is unresolved, both names tie and the candidates are in the order that you gave them, so
-your office has to settle it. Three or more who tie show as a run of such pairs. Settle the whole
-run at once, since a lot for each pair wouldn't give everyone the same chance.
+A **decision** is `:surname(position)`, `:given_names(position)`, `:unresolved`, `:lot` or
+`:rotation(rotation)`. A position has a `part` and a `letter`, which count from 1 in the key, so the
+J of SMITH-JONES is part 2, letter 1.
+
+A **group** is all the candidates, two or more, whose surnames and given names both tie. They're in
+the order that you gave them, and their pairs are `:unresolved`, until your office draws one lot for
+the whole group. After that their pairs are `:lot`, even if nobody moved, and are still ties.
+
+In a **contest**, the lowest district gets the drawn order, lots included. Each next higher one gets
+the order of the one before, with its top name moved to the bottom. Neighbors keep their decision,
+except where the drawn order's last name is just above its first. That pair's `rotation` has the
+`district`, and how many names were `moved`, not counting full turns.
 
 A key that's a prefix of another comes first, and so does a part. Under any draw, SMITH is above
 SMITH-JONES, which is above SMITHSON.
@@ -73,36 +149,58 @@ SMITH-JONES, which is above SMITHSON.
   list is refused if the lookups give a valid key for each name.
 - A `NameError` has the first name that can't be used, what its lookup returned, and a fault that's
   really there.
-- Every two candidates are in the order of the rule: by the drawn alphabet at the first difference,
-  prefixes first and part by part, then by given names, and only then by order of entry.
-- Two people whose names don't tie are in the same order under the same draw, whoever was entered
-  first and whoever else is running.
+- In the drawn order, every two candidates follow the rule: by the drawn alphabet at the first
+  difference, prefixes first and part by part, then by given names, and only then by their lot or,
+  until it's entered, by order of entry.
+- Two people whose names don't tie have the same drawn order under the same draw, whoever was
+  entered first and whoever else is running.
 - Each pair's decision is the true one. Its position is the first where the keys differ, and there
   the upper key has no letter, or one that was drawn earlier.
 - The reason that's chosen for a pair's sentence is true, whether it's that one letter was drawn
   before another, that a name has reached a hyphen or has ended, that someone has no given names, or
-  that both names tie. Putting that reason into words is only tested.
-- `ties()` has exactly the neighbors whose surnames tie, and candidates who tie are never separated
-  by someone who doesn't.
+  that both names tie, with or without a lot. Putting that reason into words is only tested.
+- `ballot.ties()` has exactly the neighbors whose surnames tie, and in the drawn order candidates
+  who tie are never separated by someone who doesn't.
+- `unsettled_groups()` has exactly the groups whose lot hasn't been entered, from the top down.
+- A lot is accepted exactly when it has each member of one unsettled group once, and nobody else.
+  They take the group's places in that order, and no other place changes. A refusal names a fault
+  that's really there, and changes nothing.
+- A contest is accepted exactly when its districts are good and no group is unsettled. A refusal
+  names a district that's really at fault or, only if there's none, the topmost unsettled group.
+- A district's ballot is given exactly for the contest's numbers. It has every candidate once, in
+  the order that the rotation gives it, which depends only on the drawn order and on how many
+  districts have a lower number.
+- For each place, the numbers of districts where any two candidates hold it differ by one at most.
+- A district's pairs are its neighbors. Each is a pair of the drawn order, unchanged, except the one
+  below the drawn order's last name. That one is a rotation, with the right district and exactly the
+  number of names that were moved.
+- `first_places()` has exactly the districts where each candidate is at the top, in rising order.
 - The package doesn't panic, unless a lookup does or memory runs out.
 
 ### Where the proofs stop
 
 What's said above of keys and refusals is proved for any lookups that always give the same answer,
 or always fail, for the same name (proved.stet). Even for lookups that don't, it's proved that
-everyone is on the ballot once and that nothing panics (test/importer.sh). Sorting, pairs, reasons
-and ties are proved for any keys, wherever they came from. No proof can say whether a lookup follows
-your local rules, or what's in a `NameError` that a lookup makes for itself.
+everyone is on the ballot once and that nothing panics (test/importer.sh). Sorting, pairs, reasons,
+ties, lots and rotation are proved for any keys, wherever they came from. No proof can say whether a
+lookup follows your local rules, what's in a `NameError` that a lookup makes for itself, or whether
+a lot was fairly drawn.
 
 ## What's only tested
 
 - The words of sentences and error messages. Whole sentences are compared with a plain model, as are
   the order, the decisions and the ties, for generated lists and for every two short names made of
-  A, Z and hyphens.
+  A, Z and hyphens. Series of lots and rotations are compared with a model too.
+- Entering the same people and districts in another order, with the same people drawn in each lot,
+  gives every district the same ballot. Each step of that is proved above, but not the whole.
+- `contest.ties()` are the drawn order's ties.
+- Which fault a refusal names, if a lot or a list of districts has several.
 - A control character or a direction mark in a name is never printed raw.
 - Each lookup is called once for each candidate, except for blank given names, and never after a
   failure. A lookup's own failure reaches you unchanged.
 - A lookup that changes its answers still gives a ballot in the order of the answers that it gave.
-- The example above prints what's shown, and the compiler refuses a lookup that edits the list, or
+- The examples above print what's shown, and the compiler refuses a lookup that edits the list, or
   a pair that doesn't come from a ballot.
 - 100,000 candidates are put in the right order. That takes under a second, but no test times it.
+- 200 candidates are rotated over 30,000 districts. Reading every district's entries and pairs takes
+  under two seconds, but no test times it.

@@ -1,5 +1,5 @@
 #!/bin/sh
-# Uses the package from another project, as README.md says to: runs the example there, and checks
+# Uses the package from another project, as README.md says to: runs the examples there, and checks
 # what the compiler and the prover let a caller do.
 set -eu
 
@@ -10,15 +10,21 @@ cd "$work"
 stet new . tool empty
 stet add "$package" elections/ballotorder
 
-# Prints README.md's block of code in the given language.
+# Prints README.md's nth block of code in the given language.
 readme_block() {
-  awk -v fence="\`\`\`$1" '/^```/ { inside = $0 == fence; next } inside' "$package/README.md"
+  awk -v fence="\`\`\`$1" -v nth="$2" \
+    '/^```/ { inside = $0 == fence && ++seen == nth; next } inside' "$package/README.md"
 }
 
-readme_block stet > src/example.stet
-readme_block text > expected.txt
-stet run src/example.stet > printed.txt
-diff expected.txt printed.txt
+for nth in 1 2; do
+  readme_block stet $nth > src/example.stet
+  readme_block text $nth > expected.txt
+  stet run src/example.stet > printed.txt
+  diff expected.txt printed.txt
+done
+
+# A program that settles lots and rotates has to pass its proofs too.
+stet prove src/example.stet
 
 # Writes a program that calls Ballot with the two given lookups. It passes a copy of the list, or
 # an edit would be refused for overlapping with that argument, even if lookups weren't readonly.
@@ -65,7 +71,7 @@ if stet check src/forger.stet > report.txt 2>&1 || ! grep -q not-public report.t
 fi
 rm src/forger.stet
 
-# The example's lookup has no effects. A program has to pass its proofs if its lookup does, too.
+# The examples' lookup has no effects. A program has to pass its proofs if its lookup does, too.
 cat > src/logging.stet <<'END'
 import elections/ballotorder { Alphabet, Ballot, Candidate }
 
