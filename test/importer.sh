@@ -102,7 +102,7 @@ stet prove src/logging.stet
 cat > src/any_lookup.stet <<'END'
 must not panic
 
-import elections/ballotorder { Alphabet, Ballot, Candidate }
+import elections/ballotorder { Alphabet, Ballot, Candidate, Contest }
 
 pub data NotListed {}
 
@@ -116,6 +116,16 @@ pub fn order(alphabet: Alphabet, candidates: [Candidate]) -> Ballot {
   claim if succeeds { is_permutation(result.entries.map(entry => entry.candidate), candidates) }
 
   Ballot(alphabet, candidates, look_up, look_up)
+}
+
+pub fn rotate(alphabet: Alphabet, candidates: [Candidate], lot: [Int], districts: [Int]) -> Contest {
+  var ballot = order(alphabet, candidates)
+  ballot.settle(lot)
+  Contest(ballot, districts)
+}
+
+pub fn read_out(contest: Contest, district: Int) -> List<Text> {
+  contest.ballot(district).pairs().map(pair => "{pair}")
 }
 END
 stet prove src/any_lookup.stet
