@@ -40,7 +40,7 @@ pub type Decision = pair.Decision
 pub type Position = comparison.Position
 pub type Rotation = pair.Rotation
 
-// Why an alphabet, a name, a lot or a rotation is refused.
+// Why an alphabet, a name, a lot, a rotation or a withdrawal is refused.
 pub type AlphabetError = alphabet.AlphabetError
 pub type Miscount = alphabet.Miscount
 pub type NameError = entry.NameError
@@ -49,3 +49,4 @@ pub type KeyError = key.KeyError
 pub type LotError = lot.LotError
 pub type RotationError = contest.RotationError
 pub type UnknownDistrict = contest.UnknownDistrict
+pub type WithdrawalError = ballot.WithdrawalError

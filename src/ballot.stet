@@ -1,17 +1,18 @@
 // The candidates in ballot order.
 
-part groups
+part groups, withdrawal
 
 import ./alphabet { Alphabet }
 import ./comparison { key_is_before, keys_are_totally_ordered, precedes }
-import ./entry { Candidate, Entry, Keys, NameError, can_collate, collate }
+import ./entry { Candidate, Entry, Keys, NameError, can_collate, collate, named }
 import ./lot { LotError, has_member, in_order_drawn, is_repeated }
 import ./pair { Pair }
 
 pub type Ballot {
   pub readonly alphabet: Alphabet,
   pub readonly entries: List<Entry>,
-  is_settled: List<Bool>,  // For each place, whether a lot has filled it.
+  is_settled: List<Bool>,                    // For each place, whether a lot has filled it.
+  pub readonly withdrawn: List<Entry> = [],  // In the order of the candidate list.
 }
   claim @is_settled.size == @entries.size
   claim every j in 0..@entries.size {
@@ -28,7 +29,7 @@ pub type Ballot {
   }
 
   claim @entries.all_distinct(entry => entry.index)
-  claim every entry in @entries { entry.index < @entries.size }
+  claim every entry in @entries { entry.index < @entries.size + @withdrawn.size }
 
 Ballot is Equal
 

@@ -23,6 +23,9 @@ pub data Entry { index: Size, candidate: Candidate, surname_key: Key, given_key:
 // Names a candidate so that they can be told from a namesake.
 internal fn Entry.numbered_name(self) -> Text { "{@candidate} (candidate {@index + 1})" }
 
+// Names a candidate in a refusal. The sum is widened because a caller may give any index at all.
+internal fn named(index: Int) -> Text { "candidate {i128(index) + 1}" }
+
 internal fn Entry.ties_fully_with(self, other: Entry) -> Bool {
   @surname_key == other.surname_key and @given_key == other.given_key
 }

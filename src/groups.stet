@@ -65,7 +65,9 @@ pub fn Ballot.settle(edit self, lot: [Int]) fails LotError {
   }
 
   first = lot.first() else fail :empty
-  if lot.first_where(index => not (0 <= index < @entries.size)) is some(index) {
+  if lot.first_where(index => @has_withdrawn(index)) is some(index) { fail :withdrawn(index) }
+  entered = @entries.size + @withdrawn.size
+  if lot.first_where(index => not (0 <= index < entered)) is some(index) {
     fail :no_such_candidate(index)
   }
 
@@ -150,7 +152,9 @@ spec fn Ballot.bears_out(self, problem: LotError, lot: [Int]) -> Bool {
   first = lot.first() else return problem is :empty
   match problem {
     :empty => false
-    :no_such_candidate(index) => lot.has(index) and not has_member(@entries, index)
+    :withdrawn(index) => lot.has(index) and has_member(@withdrawn, index)
+    :no_such_candidate(index) =>
+      lot.has(index) and not has_member(@entries, index) and not has_member(@withdrawn, index)
     :in_no_group(index) => index == first
       and any place, entry in @entries { entry.index == index and not @is_in_group(place) }
     :not_in_group(index) => lot.has(index) and not @are_namesakes(index, first)

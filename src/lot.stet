@@ -1,10 +1,11 @@
 // The result of drawing lots among candidates whose names both tie.
 
-import ./entry { Entry }
+import ./entry { Entry, named }
 
 // Each case but the first has a candidate's index, which counts from 0.
 pub type LotError =
   | empty
+  | withdrawn(Int)
   | no_such_candidate(Int)
   | in_no_group(Int)
   | not_in_group(Int)
@@ -16,6 +17,7 @@ LotError is Shown {
   fn text(self) -> Text {
     match self {
       :empty => "the lot has no candidates"
+      :withdrawn(index) => "the lot has {named(index)}, who has withdrawn"
       :no_such_candidate(index) => "the lot has {named(index)}, but there's no such candidate"
       :in_no_group(index) => "the lot has {named(index)}, whose names don't both tie with anyone's"
       :not_in_group(index) =>
@@ -26,9 +28,6 @@ LotError is Shown {
     }
   }
 }
-
-// The sum is widened because a lot may hold any number at all.
-fn named(index: Int) -> Text { "candidate {i128(index) + 1}" }
 
 // Returns a group's members in the order that the lot drew them.
 pub fn in_order_drawn(group: [Entry], lot: [Int]) -> List<Entry> fails LotError {

@@ -1,4 +1,5 @@
-// What the tests of lots and rotation share. They number the candidates from 1, as an office does.
+// What the tests of lots, rotation and withdrawal share. They number the candidates from 1, as an
+// office does.
 
 import ballotorder { Alphabet, Ballot, Candidate, Decision, Entry, Pair, Position }
 import text_search
@@ -19,6 +20,8 @@ pub fn ballot_of(names: [Str]) -> Ballot {
   Ballot(Alphabet("RWQOJMVAHBSGZXNTCIEKUPDYFL"), candidates, without_accents, without_accents)
 }
 
+pub fn four_candidates() -> Ballot { ballot_of(["Bo Lee", "Al Ward", "Eva Martel", "Ana Martín"]) }
+
 pub fn three_ann_lees() -> Ballot {
   ballot_of(["Ann Lee", "Al Ward", "Ann Lée", "Bo Lee", "Ann Lee"])
 }
@@ -26,6 +29,8 @@ pub fn three_ann_lees() -> Ballot {
 pub fn two_groups() -> Ballot { ballot_of(["Ann Lee", "Al Ward", "Ann Lee", "Al Ward"]) }
 
 pub fn numbers(entries: [Entry]) -> List<Int> { entries.map(entry => entry.index + 1) }
+
+pub fn candidate(number: Int) -> Int { number - 1 }
 
 pub fn lot_of(drawn: [Int]) -> List<Int> { drawn.map(number => number - 1) }
 

@@ -2,10 +2,9 @@
 
 import ballotorder { Ballot, Contest, Decision, Rotation, UnknownDistrict }
 import ./helpers {
-  ballot_of, decisions, given_names_at, lot_of, numbers, surname_at, three_ann_lees, two_groups,
+  ballot_of, decisions, four_candidates, given_names_at, lot_of, numbers, surname_at,
+  three_ann_lees, two_groups,
 }
-
-fn four_candidates() -> Ballot { ballot_of(["Bo Lee", "Al Ward", "Eva Martel", "Ana Martín"]) }
 
 fn surnames(contest: Contest, district: Int) -> Text {
   contest.ballot(district).entries().map(entry => entry.candidate.surname).join(", ")

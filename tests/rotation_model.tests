@@ -56,7 +56,7 @@ fn Model.bears_out(self, problem: LotError, lot: [Int]) -> Bool {
 
   group = namesakes(@entries, member)
   match problem {
-    :empty => false
+    :empty | :withdrawn(_) => false
     :no_such_candidate(index) => lot.has(index) and not @entries.any(entry => entry.index == index)
     :in_no_group(index) => group == [index]
     :not_in_group(index) => lot.has(index) and not group.has(index)

@@ -1,0 +1,109 @@
+// Withdrawing a candidate.
+
+import ballotorder { Ballot, Contest }
+import ./helpers {
+  ballot_of, candidate, decisions, four_candidates, given_names_at, lot_of, numbers, surname_at,
+  three_ann_lees,
+}
+
+test "a withdrawn candidate comes off the ballot, and the new neighbors are explained" {
+  var ballot = four_candidates()
+  expect numbers(ballot.entries) == [2, 4, 3, 1] and ballot.withdrawn.is_empty()
+
+  ballot.withdraw(candidate(3))
+  expect numbers(ballot.entries) == [2, 4, 1]
+  expect "{ballot.pairs()[1]}"
+    == "Ana Martín is above Bo Lee: MARTIN and LEE first differ at letter 1, "
+      + "where M was drawn before L."
+  expect ballot.withdrawn.map(entry => "{entry.candidate}") == ["Eva Martel"]
+  expect numbers(ballot.withdrawn) == [3]
+}
+
+// Returns the message for a withdrawal, and expects a refusal to leave the ballot as it was.
+fn refusal(ballot: Ballot, index: Int) -> Text {
+  var tried = copy ballot
+  tried.withdraw(index) catch problem {
+    expect tried == ballot
+    return "{problem}"
+  }
+
+  "accepted"
+}
+
+test "only someone who's on the ballot can withdraw" {
+  var ballot = four_candidates()
+  ballot.withdraw(candidate(3))
+  expect refusal(ballot, candidate(3)) == "candidate 3 has already withdrawn"
+  expect refusal(ballot, candidate(5)) == "candidate 5 isn't in the candidate list"
+  expect numbers(ballot.entries) == [2, 4, 1]
+
+  ballot.withdraw(candidate(4))
+  expect numbers(ballot.entries) == [2, 1]
+}
+
+test "a number that's far outside the list is refused like any other" {
+  expect refusal(ballot_of([]), 0) == "candidate 1 isn't in the candidate list"
+  expect refusal(four_candidates(), -1) == "candidate 0 isn't in the candidate list"
+  expect refusal(four_candidates(), Int.max_value())
+    == "candidate 9223372036854775808 isn't in the candidate list"
+}
+
+test "the rest of a settled group stay in the order drawn, still decided by lot" {
+  var ballot = three_ann_lees()
+  ballot.settle(lot_of([5, 1, 3]))
+  ballot.withdraw(candidate(1))
+  expect numbers(ballot.entries) == [2, 5, 3, 4]
+  expect decisions(ballot.pairs()) == [surname_at(1), :lot, given_names_at(1)]
+  expect "{ballot.pairs()[1]}"
+    == "Ann Lee (candidate 5) is above Ann Lée (candidate 3): both names tie, "
+      + "and the lot put them in this order."
+  expect ballot.ties().map(tie => numbers([tie.above, tie.below])) == [[5, 3], [3, 4]]
+  expect ballot.settle(lot_of([3, 5])) fails :already_settled(2)
+}
+
+test "an unsettled group's lot is for those who remain" {
+  var ballot = three_ann_lees()
+  ballot.withdraw(candidate(3))
+  expect ballot.unsettled_groups().map(numbers) == [[1, 5]]
+  expect lot_refusal(ballot, [5, 1, 3]) == "the lot has candidate 3, who has withdrawn"
+
+  ballot.settle(lot_of([5, 1]))
+  expect numbers(ballot.entries) == [2, 5, 1, 4]
+}
+
+// The same for a lot, whose candidates are numbered from 1.
+fn lot_refusal(ballot: Ballot, drawn: [Int]) -> Text {
+  var tried = copy ballot
+  tried.settle(lot_of(drawn)) catch problem {
+    expect tried == ballot
+    return "{problem}"
+  }
+
+  "accepted"
+}
+
+test "a lot's first withdrawn candidate is named, whatever else is wrong with it" {
+  var ballot = three_ann_lees()
+  ballot.withdraw(candidate(2))
+  ballot.withdraw(candidate(3))
+  expect lot_refusal(ballot, [3]) == "the lot has candidate 3, who has withdrawn"
+  expect lot_refusal(ballot, [4, 9, 4, 3, 2]) == "the lot has candidate 3, who has withdrawn"
+}
+
+test "a lot's other refusals keep the candidates' numbers" {
+  var ballot = three_ann_lees()
+  ballot.withdraw(candidate(2))
+  expect lot_refusal(ballot, [3, 1]) == "the lot is missing candidate 5"
+  expect lot_refusal(ballot, [5, 6]) == "the lot has candidate 6, but there's no such candidate"
+}
+
+test "someone who's left alone needs no lot, and the withdrawn are listed as they were entered" {
+  var ballot = three_ann_lees()
+  ballot.withdraw(candidate(5))
+  ballot.withdraw(candidate(1))
+  expect numbers(ballot.entries) == [2, 3, 4]
+  expect ballot.unsettled_groups().is_empty()
+  expect numbers(Contest(ballot, [7]).ballot(7).entries()) == [2, 3, 4]
+  expect numbers(ballot.withdrawn) == [1, 5]
+  expect ballot.settle(lot_of([3])) fails :in_no_group(2)
+}
