@@ -1,6 +1,6 @@
 // A ballot that's rotated from district to district.
 
-import ./ballot { Ballot }
+import ./ballot { Ballot, WithdrawalError }
 import ./district { DistrictBallot }
 import ./entry { Entry }
 import ./pair { Pair }
@@ -104,6 +104,15 @@ pub fn Contest.ballot(self, district: Int) -> DistrictBallot fails UnknownDistri
   proof order_is_rotated(self, turn)
   DistrictBallot(@drawn, district, turn)
 }
+
+// Takes the candidate who has this `index` out of the drawn order. Those who remain are rotated
+// afresh, so that they still share each place evenly, and any district's order may change.
+pub fn Contest.withdraw(edit self, index: Int) fails WithdrawalError {
+  @drawn.edit_value(drawn => drawn.withdraw(index))
+}
+
+// Returns those who withdrew before the rotation or after it, in the order of the candidate list.
+pub fn Contest.withdrawn(self) -> List<Entry> { @drawn.withdrawn }
 
 // Returns the ties of the drawn order, so that none is lost where a rotation parts two names.
 pub fn Contest.ties(self) -> List<Pair> { @drawn.ties() }

@@ -107,3 +107,65 @@ test "someone who's left alone needs no lot, and the withdrawn are listed as the
   expect numbers(ballot.withdrawn) == [1, 5]
   expect ballot.settle(lot_of([3])) fails :in_no_group(2)
 }
+
+fn orders(contest: Contest) -> List<Text> {
+  contest.districts.map(district => {
+    contest.ballot(district).entries().map(entry => entry.candidate.surname).join(", ")
+  })
+}
+
+fn first_places(contest: Contest) -> List<Text> {
+  contest.first_places().map(first => "{first.entry.candidate.surname} {first.districts}")
+}
+
+test "a candidate who withdraws from a contest comes off every district's ballot" {
+  var contest = Contest(four_candidates(), [19, 12, 14])
+  contest.withdraw(candidate(1))
+  expect orders(contest) == ["Ward, Martín, Martel", "Martín, Martel, Ward", "Martel, Ward, Martín"]
+  expect first_places(contest) == ["Ward [12]", "Martín [14]", "Martel [19]"]
+  expect numbers(contest.withdrawn()) == [1]
+}
+
+// If Ward's name were only struck out, Martín would be first in two districts, and Lee in none.
+test "those who remain are rotated afresh, so nobody inherits a withdrawn candidate's places" {
+  var contest = Contest(four_candidates(), [19, 12, 14])
+  contest.withdraw(candidate(2))
+  expect orders(contest) == ["Martín, Martel, Lee", "Martel, Lee, Martín", "Lee, Martín, Martel"]
+  expect first_places(contest) == ["Martín [12]", "Martel [14]", "Lee [19]"]
+  expect "{contest.ballot(19).pairs()[0]}"
+    == "Bo Lee is above Ana Martín: the rotation for district 19 moves 2 names "
+      + "from the top to the bottom."
+}
+
+test "a contest keeps its lots, and knows who withdrew before it was rotated" {
+  var ballot = three_ann_lees()
+  ballot.settle(lot_of([5, 1, 3]))
+  ballot.withdraw(candidate(4))
+  var contest = Contest(ballot, [1, 2])
+  contest.withdraw(candidate(1))
+  expect contest.ties().map(tie => numbers([tie.above, tie.below])) == [[5, 3]]
+  expect decisions(contest.ties()) == [:lot]
+  expect numbers(contest.withdrawn()) == [1, 4]
+
+  before = orders(contest)
+  expect contest.withdraw(candidate(4)) fails :already_withdrawn(3)
+  expect contest.withdraw(candidate(6)) fails :no_such_candidate(5)
+  expect orders(contest) == before and numbers(contest.withdrawn()) == [1, 4]
+}
+
+test "the last candidate may withdraw, which leaves every ballot empty" {
+  var contest = Contest(ballot_of(["Al Ward"]), [1, 2])
+  contest.withdraw(candidate(1))
+  district = contest.ballot(each(1, 2))
+  expect district.entries().is_empty() and district.pairs().is_empty()
+  expect contest.first_places().is_empty()
+}
+
+test "a withdrawal from a contest doesn't reach a ballot that the caller already holds" {
+  ballot = four_candidates()
+  var contest = Contest(ballot, [19, 12, 14])
+  held = contest.ballot(14)
+  contest.withdraw(candidate(2))
+  expect numbers(ballot.entries) == [2, 4, 3, 1] and numbers(held.entries()) == [4, 3, 1, 2]
+  expect numbers(contest.ballot(14).entries()) == [3, 1, 4]
+}
