@@ -1,7 +1,7 @@
-// Compares lots and rotation with a plain model, and looks for unfairness.
+// Compares lots, rotation and withdrawal with a plain model, and looks for unfairness.
 // The model starts from the ballot as it is before any lot, which model.tests checks.
 
-import ballotorder { Ballot, Contest, Entry, FirstPlaces, LotError }
+import ballotorder { Ballot, Contest, Entry, FirstPlaces, LotError, WithdrawalError }
 import random
 import ./helpers { ballot_of, numbers }
 
@@ -21,7 +21,7 @@ fn namesakes(entries: [Entry], of: Entry) -> List<Int> {
   entries.filter(entry => names_of(entry) == names_of(of)).map(entry => Int(entry.index))
 }
 
-data Model { entries: List<Entry>, settled: List<Text> = [] }
+data Model { entries: List<Entry>, settled: List<Text> = [], withdrawn: List<Entry> = [] }
 
 fn Model.groups(self) -> List<List<Int>> {
   var groups = List<List<Int>>()
@@ -48,8 +48,22 @@ fn Model.settle(edit self, lot: [Int]) -> Bool {
   true
 }
 
+// Returns the refusal, if there is one.
+fn Model.withdraw(edit self, index: Int) -> WithdrawalError? {
+  if not (0 <= index < @entries.size + @withdrawn.size) { return :no_such_candidate(index) }
+  leaving = @entries.filter(entry => entry.index == index)
+  if leaving.is_empty() { return :already_withdrawn(index) }
+  @entries.retain(entry => entry.index != index)
+  @withdrawn = (@withdrawn + leaving).sorted_by(entry => entry.index)
+  none
+}
+
 // Whether a refusal names a fault that's really there.
 fn Model.bears_out(self, problem: LotError, lot: [Int]) -> Bool {
+  if lot.first_where(index => @withdrawn.any(entry => entry.index == index)) is some(index) {
+    return problem == :withdrawn(index)
+  }
+
   first = lot.first() else return problem == :empty
   member = @entries.first_where(entry => entry.index == first)
     else return problem == :no_such_candidate(first)
@@ -72,6 +86,50 @@ type Slip = no_slip | leave_out | add(u8) | substitute(u8)
 type FewNames = List<Name> where it.size <= 24
 type Steps = List<(u8, Slip)> where it.size <= 40
 
+// Returns a lot for the group at this place, which may have a slip in it.
+fn Model.lot_for(self, place: u8, slip: Slip, edit rng: random.Rng) -> List<Int> {
+  member = @entries.get(place % (@entries.size + 1))
+  var lot = member.map(entry => namesakes(@entries, entry)) else []
+  if slip is :leave_out | :substitute(_) { lot.pop() }
+  if slip is :add(index) | :substitute(index) { lot.push(@index_near_list(index)) }
+  rng.shuffle(edit lot)
+  lot
+}
+
+// Returns the index of any candidate who was entered, or one just outside the list.
+fn Model.index_near_list(self, choice: u8) -> Int {
+  choice % (@entries.size + @withdrawn.size + 2) - 1
+}
+
+fn settle_both(edit ballot: Ballot, edit model: Model, lot: [Int]) {
+  is_good = model.settle(lot)
+  var was_accepted = true
+  ballot.settle(lot) catch problem {
+    was_accepted = false
+    expect model.bears_out(problem, lot)
+  }
+
+  expect was_accepted == is_good
+}
+
+fn withdraw_from_both(edit ballot: Ballot, edit model: Model, index: Int) {
+  var refusal: WithdrawalError? = none
+  ballot.withdraw(index) catch problem { refusal = problem }
+  expect refusal == model.withdraw(index)
+}
+
+fn expect_same(ballot: Ballot, model: Model) {
+  expect ballot.entries == model.entries and ballot.withdrawn == model.withdrawn
+  expect ballot.unsettled_groups().map(group => group.map(entry => Int(entry.index)))
+    == model.groups()
+  for pair in ballot.pairs() {
+    is_tie = names_of(pair.above) == names_of(pair.below)
+    is_settled = model.settled.has(names_of(pair.above))
+    expect (pair.decision is :lot) == (is_tie and is_settled)
+    expect (pair.decision is :unresolved) == (is_tie and not is_settled)
+  }
+}
+
 test "any series of lots, good or bad, is handled as in the model" (
   names: FewNames,
   steps: Steps,
@@ -80,29 +138,30 @@ test "any series of lots, good or bad, is handled as in the model" (
   var ballot = ballot_of(names.map(name => name.text)), rng = random.new(seed)
   var model = Model { entries: ballot.entries }
   for (place, slip) in steps {
-    member = model.entries.get(place % (names.size + 1))
-    var lot = member.map(entry => namesakes(model.entries, entry)) else []
-    if slip is :leave_out | :substitute(_) { lot.pop() }
-    if slip is :add(index) | :substitute(index) { lot.push(index % (names.size + 2) - 1) }
-    rng.shuffle(edit lot)
+    settle_both(edit ballot, edit model, model.lot_for(place, slip, edit rng))
+    expect_same(ballot, model)
+  }
+}
 
-    is_good = model.settle(lot)
-    var was_accepted = true
-    ballot.settle(lot) catch problem {
-      was_accepted = false
-      expect model.bears_out(problem, lot)
+type Event = lot(u8, Slip) | withdrawal(u8)
+type Events = List<Event> where it.size <= 40
+
+test "any series of withdrawals and lots, good or bad, is handled as in the model" (
+  names: FewNames,
+  events: Events,
+  seed: u16,
+) {
+  var ballot = ballot_of(names.map(name => name.text)), rng = random.new(seed)
+  var model = Model { entries: ballot.entries }
+  for event in events {
+    match event {
+      :lot(place, slip) =>
+        settle_both(edit ballot, edit model, model.lot_for(place, slip, edit rng))
+      :withdrawal(choice) =>
+        withdraw_from_both(edit ballot, edit model, model.index_near_list(choice))
     }
 
-    expect was_accepted == is_good
-    expect ballot.entries == model.entries
-    expect ballot.unsettled_groups().map(group => group.map(entry => Int(entry.index)))
-      == model.groups()
-    for pair in ballot.pairs() {
-      is_tie = names_of(pair.above) == names_of(pair.below)
-      is_settled = model.settled.has(names_of(pair.above))
-      expect (pair.decision is :lot) == (is_tie and is_settled)
-      expect (pair.decision is :unresolved) == (is_tie and not is_settled)
-    }
+    expect_same(ballot, model)
   }
 }
 
@@ -135,7 +194,10 @@ test "every district's order, sentences and first name are as in the model" (
 ) {
   drawn = settled_ballot(people_of(names, seed))
   districts = districts_of(first, others)
-  contest = Contest(drawn, districts)
+  expect_rotation(Contest(drawn, districts), drawn, districts)
+}
+
+fn expect_rotation(contest: Contest, drawn: Ballot, districts: [Int]) {
   drawn_pairs = drawn.pairs()
 
   var order = copy drawn.entries, moved = 0, firsts = Map<Int, List<Int>>()
@@ -176,13 +238,37 @@ test "everyone is on every ballot once, and holds each place as often as anyone,
 ) {
   districts = districts_of(first, others)
   contest = Contest(settled_ballot(people_of(names, 0)), districts)
+  expect_fair(contest, districts, List.filled_by(names.size, index => index + 1))
+}
+
+fn expect_fair(contest: Contest, districts: [Int], everyone: [Int]) {
   orders = districts.map(district => numbers(contest.ballot(district).entries()))
-  everyone = List.filled_by(names.size, index => index + 1)
   expect orders.all(order => order.sorted() == everyone)
-  for place in 0..names.size {
+  for place in 0..everyone.size {
     times = everyone.map(number => orders.count(order => order[place] == number)).sorted()
     expect times[times.size - 1] - times[0] <= 1
   }
+}
+
+test "after any withdrawals, a contest is a fair rotation of those who remain" (
+  names: FewNames,
+  first: u8,
+  others: List<u8>,
+  choices: List<u8>,
+  seed: u16,
+) {
+  var drawn = settled_ballot(people_of(names, seed))
+  districts = districts_of(first, others)
+  var contest = Contest(drawn, districts), remaining = numbers(drawn.entries)
+  for choice in choices.first_items(names.size) {
+    number = remaining.remove(choice % remaining.size)
+    contest.withdraw(number - 1)
+    drawn.withdraw(number - 1)
+  }
+
+  expect numbers(contest.drawn.entries) == remaining and contest.withdrawn() == drawn.withdrawn
+  expect_rotation(contest, drawn, districts)
+  expect_fair(contest, districts, remaining.sorted())
 }
 
 test "no district's order depends on the order in which candidates or districts were entered" (
