@@ -1,4 +1,4 @@
-// Orders far more candidates than any election has, and some very long names.
+// Orders far more candidates than any election has, withdraws some, and orders very long names.
 
 import ballotorder { Alphabet, Ballot, Candidate }
 import random
@@ -20,9 +20,16 @@ fn main() {
   var candidates = copy in_order, rng = random.new(1)
   rng.shuffle(edit candidates)
 
-  ballot = Ballot(Alphabet(draw), candidates, name => name, name => name)
+  var ballot = Ballot(Alphabet(draw), candidates, name => name, name => name)
   if ballot.entries.map(entry => entry.candidate) != in_order { panic("the order is wrong") }
   if ballot.ties().size != 50_000 { panic("the ties are wrong") }
+
+  remaining = ballot.entries.filter(entry => entry.index >= 1000)
+  for index in reverse 0..1000 { ballot.withdraw(index) }
+  if ballot.entries != remaining { panic("the wrong candidates remain") }
+  if ballot.withdrawn.map(entry => entry.candidate) != candidates[..1000] {
+    panic("the withdrawn are wrong")
+  }
 
   stem = "Li-".repeat(100_000)
   long_names = ["L", "R"].map(last => Candidate { surname: stem + last })

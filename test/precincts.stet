@@ -1,4 +1,5 @@
-// Rotates 200 candidates over 30,000 precincts, and reads every precinct's ballot and pairs.
+// Rotates 200 candidates over 30,000 precincts, and reads every precinct's ballot and pairs. Then
+// half of the candidates withdraw.
 
 import ballotorder { Alphabet, Ballot, Candidate, Contest }
 import random
@@ -23,7 +24,7 @@ fn main() {
 
   var numbers = List.filled_by(precinct_count, precinct_number), rng = random.new(1)
   rng.shuffle(edit numbers)
-  contest = Contest(ballot, numbers)
+  var contest = Contest(ballot, numbers)
 
   // An office may keep all the ballots at once.
   ballots = contest.districts.map(number => contest.ballot(number))
@@ -43,5 +44,15 @@ fn main() {
     })
 
     if first.districts != expected { panic("the first places are wrong") }
+  }
+
+  // One of each two namesakes withdraws, so the candidate at a place has the index `2 * place`.
+  for index in 1..candidate_count by 2 { contest.withdraw(index) }
+  remaining = candidate_count / 2
+  for turn, number in contest.districts {
+    expected = List.filled_by(remaining, place => 2 * ((turn + place) % remaining))
+    if contest.ballot(number).entries().map(entry => Int(entry.index)) != expected {
+      panic("an order is wrong after the withdrawals")
+    }
   }
 }
