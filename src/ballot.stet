@@ -28,8 +28,17 @@ pub type Ballot {
     }
   }
 
+  // Each index of the candidate list is on the ballot or among the withdrawn, and only once.
   claim @entries.all_distinct(entry => entry.index)
   claim every entry in @entries { entry.index < @entries.size + @withdrawn.size }
+  claim every entry in @withdrawn { entry.index < @entries.size + @withdrawn.size }
+  claim every gone in @withdrawn {
+    every entry in @entries { entry.index != gone.index }
+  }
+
+  claim every j in 0..@withdrawn.size {
+    every i in 0..j { @withdrawn[i].index < @withdrawn[j].index }
+  }
 
 Ballot is Equal
 
@@ -48,7 +57,7 @@ pub fn Ballot.new<E>(
   }
 
   claim if succeeds {
-    result.alphabet == alphabet and not result.is_settled.has(true)
+    result.alphabet == alphabet and not result.is_settled.has(true) and result.withdrawn.is_empty()
   }
 
   claim if succeeds {
@@ -107,6 +116,7 @@ fn arrange(alphabet: Alphabet, candidates: [Candidate], keys: [Keys]) -> Ballot 
   require keys.size == candidates.size
 
   claim result.alphabet == alphabet and not result.is_settled.has(true)
+  claim result.withdrawn.is_empty()
   claim is_permutation(result.entries.map(entry => entry.candidate), candidates)
   claim every entry in result.entries {
     candidates.get(entry.index) == entry.candidate and keys.get(entry.index) == keys_of(entry)

@@ -1,8 +1,9 @@
 // A ballot that's rotated from district to district.
 
-import ./ballot { Ballot, WithdrawalError }
+import ./ballot { Ballot, WithdrawalError, lots_stand }
 import ./district { DistrictBallot }
 import ./entry { Entry }
+import ./lot { has_member }
 import ./pair { Pair }
 
 // The districts are in rising order. Their ballots are made on request, and share the drawn order.
@@ -108,7 +109,19 @@ pub fn Contest.ballot(self, district: Int) -> DistrictBallot fails UnknownDistri
 // Takes the candidate who has this `index` out of the drawn order. Those who remain are rotated
 // afresh, so that they still share each place evenly, and any district's order may change.
 pub fn Contest.withdraw(edit self, index: Int) fails WithdrawalError {
+  spec before = old self
+
+  claim succeeds == has_member(before.drawn.entries, index)
+  claim if fails problem {
+    identical(self, before) and problem.is_true_of(before.drawn.value, index)
+  }
+
+  claim if succeeds {
+    @drawn.follows_withdrawal(before.drawn.value, index) and @districts == before.districts
+  }
+
   @drawn.edit_value(drawn => drawn.withdraw(index))
+  proof lots_stand(before.drawn.value, @drawn.value, index)
 }
 
 // Returns those who withdrew before the rotation or after it, in the order of the candidate list.

@@ -46,7 +46,9 @@ pub fn Ballot.settle(edit self, lot: [Int]) fails LotError {
   }
 
   claim if fails problem { identical(self, before) and before.bears_out(problem, lot) }
+  claim if any index in lot { has_member(before.withdrawn, index) } { fails :withdrawn(_) }
   claim @alphabet == before.alphabet and is_permutation(@entries, before.entries)
+  claim @withdrawn == before.withdrawn
   claim if succeeds {
     any top in 0..=@entries.size - lot.size {
       every i, index in lot { @entries[top + i].index == index }
@@ -71,7 +73,7 @@ pub fn Ballot.settle(edit self, lot: [Int]) fails LotError {
     fail :no_such_candidate(index)
   }
 
-  proof pigeonhole_in_range(@entries, entry => entry.index, 0, @entries.size)
+  proof everyone_is_accounted_for(self, first)
   member = @entries.first_where(entry => entry.index == first) else panic("everyone is entered")
   start = @entries.find_where(entry => entry.ties_fully_with(member)) else panic("they tie")
   end = @end_of_tie(start)

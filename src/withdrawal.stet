@@ -18,6 +18,16 @@ WithdrawalError is Shown {
 // others keep their indexes, their order and their lots. A withdrawal that's refused changes
 // nothing.
 pub fn Ballot.withdraw(edit self, index: Int) fails WithdrawalError {
+  spec before = old self
+
+  claim succeeds == has_member(before.entries, index)
+  claim if fails problem {
+    identical(self, before) and problem.is_true_of(before, index)
+  }
+
+  claim if succeeds { @follows_withdrawal(before, index) }
+
+  proof everyone_is_accounted_for(self, index)
   if @has_withdrawn(index) { fail :already_withdrawn(index) }
   place = @entries.find_where(entry => entry.index == index) else fail :no_such_candidate(index)
 
@@ -27,3 +37,50 @@ pub fn Ballot.withdraw(edit self, index: Int) fails WithdrawalError {
 }
 
 fn Ballot.has_withdrawn(self, index: Int) -> Bool { @withdrawn.any(entry => entry.index == index) }
+
+// Whether this is the earlier ballot with just that candidate moved to the withdrawn.
+pub spec fn Ballot.follows_withdrawal(self, before: Ballot, index: Int) -> Bool {
+  @alphabet == before.alphabet and any place, entry in before.entries {
+    entry.index == index
+      and @entries == before.entries.without(place)
+      and @is_settled == before.is_settled.without(place)
+      and is_permutation(@withdrawn, before.withdrawn + [entry])
+  }
+}
+
+pub spec fn WithdrawalError.is_true_of(self, ballot: Ballot, index: Int) -> Bool {
+  match self {
+    :no_such_candidate(named_index) =>
+      named_index == index and not (0 <= index < ballot.entries.size + ballot.withdrawn.size)
+    :already_withdrawn(named_index) => named_index == index and has_member(ballot.withdrawn, index)
+  }
+}
+
+// Each number in the candidate list belongs to someone who's on the ballot or has withdrawn.
+pub proof fn everyone_is_accounted_for(ballot: Ballot, index: Int) {
+  spec everyone = ballot.entries + ballot.withdrawn
+
+  claim (0 <= index < everyone.size)
+    == (has_member(ballot.entries, index) or has_member(ballot.withdrawn, index))
+
+  pigeonhole_in_range(everyone, entry => entry.index, 0, everyone.size)
+}
+
+// Nobody is lost or left on by a withdrawal, and nobody passes anyone else.
+pub proof fn withdrawal_harms_nobody(before: Ballot, after: Ballot, index: Int) {
+  require after.follows_withdrawal(before, index)
+
+  claim not has_member(after.entries, index) and has_member(after.withdrawn, index)
+  claim after.entries == before.entries.filter(entry => entry.index != index)
+}
+
+// A withdrawal never calls for a new lot.
+pub proof fn lots_stand(before: Ballot, after: Ballot, index: Int) {
+  require after.follows_withdrawal(before, index)
+
+  claim every place, entry in after.entries {
+    if after.is_unsettled(place) {
+      any earlier, same in before.entries { same == entry and before.is_unsettled(earlier) }
+    }
+  }
+}
