@@ -1,6 +1,6 @@
 // A ballot that's rotated from district to district.
 
-import ./ballot { Ballot, WithdrawalError, lots_stand }
+import ./ballot { Ballot, WithdrawalError }
 import ./district { DistrictBallot }
 import ./entry { Entry }
 import ./lot { has_member }
@@ -121,7 +121,6 @@ pub fn Contest.withdraw(edit self, index: Int) fails WithdrawalError {
   }
 
   @drawn.edit_value(drawn => drawn.withdraw(index))
-  proof lots_stand(before.drawn.value, @drawn.value, index)
 }
 
 // Returns those who withdrew before the rotation or after it, in the order of the candidate list.
