@@ -3,7 +3,7 @@
 A Stet package that orders the candidates on a ballot by an alphabet that was drawn at random. It
 says which letter decided between each two neighbors, so that the order can be explained at a public
 hearing, and it reports every tie. It also takes the result of drawing lots among candidates whose
-names both tie, and rotates the ballot from district to district.
+names both tie, rotates the ballot from district to district, and lets a candidate withdraw.
 
 Add it to your program with `stet add PATH_TO_THIS_FOLDER elections/ballotorder`.
 
@@ -102,6 +102,59 @@ Ann Lée is first in [14]
 Ann Lee is first in [19]
 ```
 
+## When a candidate withdraws
+
+Don't enter the list again. Withdraw them from the ballot or, once it's rotated, from the contest.
+Everyone else keeps their number, and lots stand.
+
+```stet
+import elections/ballotorder { Alphabet, Ballot, Candidate, Contest }
+import text_search
+
+fn letters(name: Str) -> Text { text_search.fold(name).replace(" ", "") }
+
+fn main() {
+  candidates: List<Candidate> = [
+    Candidate { surname: "Lee", given_names: "Bo" },
+    Candidate { surname: "Ward", given_names: "Al" },
+    Candidate { surname: "Martel", given_names: "Eva" },
+    Candidate { surname: "Martín", given_names: "Ana" },
+  ]
+
+  var ballot = Ballot(Alphabet("RWQOJMVAHBSGZXNTCIEKUPDYFL"), candidates, letters, letters)
+
+  // 1. Candidate 3 withdraws before the rotation. As in a lot, an index counts from 0.
+  ballot.withdraw(3 - 1)
+
+  // 2. Candidate 2 withdraws after it. Use the contest, which has its own copy of the ballot.
+  var contest = Contest(ballot, [19, 12, 14])
+  contest.withdraw(2 - 1)
+
+  // 3. Make up every district's ballot again, since those who remain are rotated afresh.
+  for number in contest.districts {
+    names = contest.ballot(number).entries().map(entry => "{entry.candidate}")
+    Console.print("District {number}: {names.join(", ")}")
+  }
+
+  // 4. List who has withdrawn.
+  for entry in contest.withdrawn() {
+    Console.print("Withdrawn: {entry.candidate}, candidate {entry.index + 1}")
+  }
+}
+```
+```text
+District 12: Ana Martín, Bo Lee
+District 14: Bo Lee, Ana Martín
+District 19: Ana Martín, Bo Lee
+Withdrawn: Al Ward, candidate 2
+Withdrawn: Eva Martel, candidate 3
+```
+
+**A withdrawal from a contest can change the order of the other names in a district.** Striking the
+name out would hand its first places to whoever was next, so the contest becomes the one that you'd
+get if the candidate had withdrawn before the rotation. A district's ballot that you already hold
+isn't updated, so ask for it again.
+
 ## Using it
 
 | Call | What it does |
@@ -112,12 +165,16 @@ Ann Lee is first in [19]
 | `ballot.pairs()` | Each two neighbors, as `above`, `below` and a `decision`. A pair prints as a sentence. |
 | `ballot.ties()` | The pairs whose surnames tie exactly. |
 | `ballot.unsettled_groups()` | The groups that still need a lot, from the top down, each as a list of entries. |
-| `ballot.settle(lot)` | Puts one group in the order drawn. The lot has each member's `index`, **counted from 0**. It fails with a `LotError`, and changes nothing, unless it has each member of one unsettled group once, and nobody else. |
+| `ballot.settle(lot)` | Puts one group in the order drawn. The lot has each member's `index`, **counted from 0**. It fails with a `LotError`, and changes nothing, unless it has each member of one unsettled group once, and nobody else. If it has someone who has withdrawn, that's the fault that it names. |
+| `ballot.withdraw(index)` | Takes a candidate off the ballot, by their `index`, **counted from 0**. It fails with a `WithdrawalError`, and changes nothing, if they aren't in the list or have already withdrawn. |
+| `ballot.withdrawn` | The entries of those who have withdrawn, in the order of your list. |
 | `Contest(ballot, districts)` | Rotates the ballot over the districts' numbers, which may be in any order and have gaps. It fails with a `RotationError` if there are none, if one is repeated or below 1, or else if a group is unsettled. |
 | `contest.districts`, `contest.drawn` | The districts' numbers in rising order, and the ballot in the drawn order. |
 | `contest.ballot(number)` | That district's ballot, which has `entries()` and `pairs()`. It fails with `UnknownDistrict` for a number outside the contest. |
 | `contest.ties()` | The drawn order's ties, including those that a rotation parts. |
 | `contest.first_places()` | For each candidate in the drawn order, their `entry` and the `districts` where they're first, in rising order. |
+| `contest.withdraw(index)` | Takes a candidate out of the drawn order, and so off every district's ballot. It fails as `ballot.withdraw` does. |
+| `contest.withdrawn()` | The entries of those who have withdrawn, before the rotation or after it, in the order of your list. |
 
 A **lookup** turns a name into its key: letters from A to Z in either case, with `-` between parts.
 It has to deal with everything else, so to treat a space as a break between parts, return a hyphen
@@ -128,9 +185,10 @@ A **decision** is `:surname(position)`, `:given_names(position)`, `:unresolved`,
 `:rotation(rotation)`. A position has a `part` and a `letter`, which count from 1 in the key, so the
 J of SMITH-JONES is part 2, letter 1.
 
-A **group** is all the candidates, two or more, whose surnames and given names both tie. They're in
-the order that you gave them, and their pairs are `:unresolved`, until your office draws one lot for
-the whole group. After that their pairs are `:lot`, even if nobody moved, and are still ties.
+A **group** is all the candidates on the ballot, two or more, whose surnames and given names both
+tie. They're in the order that you gave them, and their pairs are `:unresolved`, until your office
+draws one lot for the whole group. After that their pairs are `:lot`, even if nobody moved, and are
+still ties. Someone whom withdrawals leave alone needs no lot.
 
 In a **contest**, the lowest district gets the drawn order, lots included. Each next higher one gets
 the order of the one before, with its top name moved to the bottom. Neighbors keep their decision,
@@ -145,7 +203,7 @@ SMITH-JONES, which is above SMITHSON.
 - A draw is accepted exactly when it has each letter once, and nothing else but separators. Its
   order is kept. A refusal has the first character that's neither a letter nor a separator, or if
   there's none, exactly the missing and repeated letters, from A to Z.
-- The ballot has every candidate exactly once, unchanged, with the keys that the lookups gave. No
+- A new ballot has every candidate exactly once, unchanged, with the keys that the lookups gave. No
   list is refused if the lookups give a valid key for each name.
 - A `NameError` has the first name that can't be used, what its lookup returned, and a fault that's
   really there.
@@ -167,14 +225,23 @@ SMITH-JONES, which is above SMITHSON.
   that's really there, and changes nothing.
 - A contest is accepted exactly when its districts are good and no group is unsettled. A refusal
   names a district that's really at fault or, only if there's none, the topmost unsettled group.
-- A district's ballot is given exactly for the contest's numbers. It has every candidate once, in
-  the order that the rotation gives it, which depends only on the drawn order and on how many
-  districts have a lower number.
-- For each place, the numbers of districts where any two candidates hold it differ by one at most.
+- A district's ballot is given exactly for the contest's numbers. It has everyone in the drawn
+  order once, in the order that the rotation gives it, which depends only on the drawn order and on
+  how many districts have a lower number.
+- For each place, the numbers of districts where any two candidates on the ballot hold it differ by
+  one at most, after a withdrawal too.
 - A district's pairs are its neighbors. Each is a pair of the drawn order, unchanged, except the one
   below the drawn order's last name. That one is a rotation, with the right district and exactly the
   number of names that were moved.
 - `first_places()` has exactly the districts where each candidate is at the top, in rising order.
+- A withdrawal, from a ballot or a contest, is accepted exactly when the candidate is on the ballot.
+  A refusal has their index and the true reason, and changes nothing.
+- A withdrawal moves that one candidate from the drawn order to the withdrawn. The others keep their
+  names, their indexes, their order and their lots, and nobody needs a lot who didn't before. A
+  contest keeps its districts.
+- Every candidate is either on the ballot or in `ballot.withdrawn`, once, and the withdrawn are in
+  the order of the list.
+- A lot that has a withdrawn candidate is refused for that, whatever else is wrong with it.
 - The package doesn't panic, unless a lookup does or memory runs out.
 
 ### Where the proofs stop
@@ -182,19 +249,19 @@ SMITH-JONES, which is above SMITHSON.
 What's said above of keys and refusals is proved for any lookups that always give the same answer,
 or always fail, for the same name (proved.stet). Even for lookups that don't, it's proved that
 everyone is on the ballot once and that nothing panics (test/importer.sh). Sorting, pairs, reasons,
-ties, lots and rotation are proved for any keys, wherever they came from. No proof can say whether a
-lookup follows your local rules, what's in a `NameError` that a lookup makes for itself, or whether
-a lot was fairly drawn.
+ties, lots, rotation and withdrawal are proved for any keys, wherever they came from. No proof can
+say whether a lookup follows your local rules, what's in a `NameError` that a lookup makes for
+itself, or whether a lot was fairly drawn.
 
 ## What's only tested
 
 - The words of sentences and error messages. Whole sentences are compared with a plain model, as are
   the order, the decisions and the ties, for generated lists and for every two short names made of
-  A, Z and hyphens. Series of lots and rotations are compared with a model too.
+  A, Z and hyphens. Series of lots, withdrawals and rotations are compared with a model too.
 - Entering the same people and districts in another order, with the same people drawn in each lot,
   gives every district the same ballot. Each step of that is proved above, but not the whole.
-- `contest.ties()` are the drawn order's ties.
-- Which fault a refusal names, if a lot or a list of districts has several.
+- `contest.ties()` are the drawn order's ties, and `contest.withdrawn()` its withdrawn.
+- Which fault a refusal names, if a lot or a list of districts has several, except as said above.
 - A control character or a direction mark in a name is never printed raw.
 - Each lookup is called once for each candidate, except for blank given names, and never after a
   failure. A lookup's own failure reaches you unchanged.
@@ -202,5 +269,6 @@ a lot was fairly drawn.
 - The examples above print what's shown, and the compiler refuses a lookup that edits the list, or
   a pair that doesn't come from a ballot.
 - 100,000 candidates are put in the right order. That takes under a second, but no test times it.
+  Then 1,000 of them withdraw, which takes about half a millisecond each.
 - 200 candidates are rotated over 30,000 districts. Reading every district's entries and pairs takes
-  under two seconds, but no test times it.
+  under two seconds, but no test times it. Then half of the candidates withdraw.

@@ -16,15 +16,15 @@ readme_block() {
     '/^```/ { inside = $0 == fence && ++seen == nth; next } inside' "$package/README.md"
 }
 
-for nth in 1 2; do
+for nth in 1 2 3; do
   readme_block stet $nth > src/example.stet
   readme_block text $nth > expected.txt
   stet run src/example.stet > printed.txt
   diff expected.txt printed.txt
-done
 
-# A program that settles lots and rotates has to pass its proofs too.
-stet prove src/example.stet
+  # A program that settles lots, rotates or withdraws has to pass its proofs too.
+  stet prove src/example.stet
+done
 
 # Writes a program that calls Ballot with the two given lookups. It passes a copy of the list, or
 # an edit would be refused for overlapping with that argument, even if lookups weren't readonly.
@@ -122,6 +122,11 @@ pub fn rotate(alphabet: Alphabet, candidates: [Candidate], lot: [Int], districts
   var ballot = order(alphabet, candidates)
   ballot.settle(lot)
   Contest(ballot, districts)
+}
+
+pub fn withdraw(edit ballot: Ballot, edit contest: Contest, index: Int) {
+  ballot.withdraw(index)
+  contest.withdraw(index)
 }
 
 pub fn read_out(contest: Contest, district: Int) -> List<Text> {
