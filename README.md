@@ -200,64 +200,80 @@ SMITH-JONES, which is above SMITHSON.
 
 ## What's proved
 
-- A draw is accepted exactly when it has each letter once, and nothing else but separators. Its
-  order is kept. A refusal has the first character that's neither a letter nor a separator, or if
-  there's none, exactly the missing and repeated letters, from A to Z.
+The package doesn't panic, unless a lookup does or memory runs out.
+
+### The draw and the names
+
+- A draw is accepted exactly when it has each letter once, and nothing else but white space and
+  commas. Its order is kept. A refusal names the first character that isn't allowed or, if there's
+  none, exactly the missing and repeated letters, from A to Z.
 - A new ballot has every candidate exactly once, unchanged, with the keys that the lookups gave. No
   list is refused if the lookups give a valid key for each name.
 - A `NameError` has the first name that can't be used, what its lookup returned, and a fault that's
   really there.
-- In the drawn order, every two candidates follow the rule: by the drawn alphabet at the first
-  difference, prefixes first and part by part, then by given names, and only then by their lot or,
-  until it's entered, by order of entry.
-- Two people whose names don't tie have the same drawn order under the same draw, whoever was
+
+### The drawn order
+
+- Candidates are ordered by surname, then by given names, and only then by their lot or, until it's
+  entered, by order of entry. Names compare part by part, by the drawn alphabet at the first
+  difference, and a prefix comes first.
+- Unless both of their names tie, two people are in the same order under the same draw, whoever was
   entered first and whoever else is running.
 - Each pair's decision is the true one. Its position is the first where the keys differ, and there
   the upper key has no letter, or one that was drawn earlier.
-- The reason that's chosen for a pair's sentence is true, whether it's that one letter was drawn
-  before another, that a name has reached a hyphen or has ended, that someone has no given names, or
-  that both names tie, with or without a lot. Putting that reason into words is only tested.
-- `ballot.ties()` has exactly the neighbors whose surnames tie, and in the drawn order candidates
-  who tie are never separated by someone who doesn't.
+- The reason that's chosen for a pair's sentence is true. Putting it into words is only tested.
+- `ballot.ties()` has exactly the neighbors whose surnames tie, and candidates who tie are never
+  separated by someone who doesn't.
+
+### Lots
+
 - `unsettled_groups()` has exactly the groups whose lot hasn't been entered, from the top down.
 - A lot is accepted exactly when it has each member of one unsettled group once, and nobody else.
-  They take the group's places in that order, and no other place changes. A refusal names a fault
-  that's really there, and changes nothing.
-- A contest is accepted exactly when its districts are good and no group is unsettled. A refusal
-  names a district that's really at fault or, only if there's none, the topmost unsettled group.
-- A district's ballot is given exactly for the contest's numbers. It has everyone in the drawn
-  order once, in the order that the rotation gives it, which depends only on the drawn order and on
-  how many districts have a lower number.
-- For each place, the numbers of districts where any two candidates on the ballot hold it differ by
-  one at most, after a withdrawal too.
-- A district's pairs are its neighbors. Each is a pair of the drawn order, unchanged, except the one
-  below the drawn order's last name. That one is a rotation, with the right district and exactly the
-  number of names that were moved.
+  They take the group's places in that order, and no other place changes.
+- A refusal names a fault that's really there, and changes nothing. A lot that has a withdrawn
+  candidate is refused for that, whatever else is wrong with it.
+
+### Rotation
+
+- A contest is accepted exactly when it has a district, no district's number is repeated or below 1,
+  and no group is unsettled. A refusal names a real fault in the districts or, only if there's none,
+  the topmost unsettled group.
+- Each of the contest's districts has a ballot, and any other number is refused. That ballot is the
+  drawn order, with the top name moved to the bottom once for each district that has a lower number.
+- Every place is shared evenly: no candidate on the ballot holds it in two more districts than
+  another does, even after a withdrawal.
+- A district's pairs are its neighbors, and each is unchanged from the drawn order, with one
+  exception. Where the drawn order's last name is above its first, the decision is a rotation, with
+  the right district and the right number of names moved.
 - `first_places()` has exactly the districts where each candidate is at the top, in rising order.
+
+### Withdrawal
+
 - A withdrawal, from a ballot or a contest, is accepted exactly when the candidate is on the ballot.
   A refusal has their index and the true reason, and changes nothing.
-- A withdrawal moves that one candidate from the drawn order to the withdrawn. The others keep their
-  names, their indexes, their order and their lots, and nobody needs a lot who didn't before. A
-  contest keeps its districts.
+- A withdrawal takes off that one candidate. The others keep their names, their indexes and their
+  lots, and nobody needs a lot who didn't before. A contest keeps its districts.
+- Nobody passes anyone else in the drawn order. **In a district they can,** since those who remain
+  are rotated afresh.
 - Every candidate is either on the ballot or in `ballot.withdrawn`, once, and the withdrawn are in
-  the order of the list.
-- A lot that has a withdrawn candidate is refused for that, whatever else is wrong with it.
-- The package doesn't panic, unless a lookup does or memory runs out.
+  the order of your list.
 
 ### Where the proofs stop
 
-What's said above of keys and refusals is proved for any lookups that always give the same answer,
-or always fail, for the same name (proved.stet). Even for lookups that don't, it's proved that
-everyone is on the ballot once and that nothing panics (test/importer.sh). Sorting, pairs, reasons,
-ties, lots, rotation and withdrawal are proved for any keys, wherever they came from. No proof can
-say whether a lookup follows your local rules, what's in a `NameError` that a lookup makes for
-itself, or whether a lot was fairly drawn.
+What's said above of a new ballot and of a `NameError` is proved for lookups that always give the
+same answer, or always fail, for the same name (proved.stet). Even for lookups that don't, it's
+proved that everyone is on the ballot once and that nothing panics (test/importer.sh). The rest is
+proved for any keys, wherever they came from.
+
+No proof can say whether a lookup follows your local rules, what's in a `NameError` that a lookup
+makes for itself, or whether a lot was fairly drawn.
 
 ## What's only tested
 
-- The words of sentences and error messages. Whole sentences are compared with a plain model, as are
-  the order, the decisions and the ties, for generated lists and for every two short names made of
-  A, Z and hyphens. Series of lots, withdrawals and rotations are compared with a model too.
+- The words of sentences and error messages, including the candidates' numbers in them. Whole
+  sentences are compared with a plain model, as are the order, the decisions and the ties, for
+  generated lists and for every two short names made of A, Z and hyphens. Series of lots,
+  withdrawals and rotations are compared with a model too.
 - Entering the same people and districts in another order, with the same people drawn in each lot,
   gives every district the same ballot. Each step of that is proved above, but not the whole.
 - `contest.ties()` are the drawn order's ties, and `contest.withdrawn()` its withdrawn.
