@@ -1,11 +1,11 @@
 # Notes
 
 ## Open questions about the spec
-- **After a withdrawal, may a district's other names move?** The ticket says that the name comes off in every district, and its case 3 fits both striking the name out and rotating the rest afresh. Striking it out breaks rule 9: if Ward withdrew in case 3, Martín would be first in two districts, and Lee in none. So those who remain are rotated afresh, and a district's ballot that was already made up may change by more than the one name.
+None.
 
 ## Rules that must always hold
 1. A draw is accepted only if it has each of the 26 letters exactly once, and a refusal names the letters that are missing or repeated.
-2. A withdrawn candidate is on no ballot. Everyone else is on the ballot exactly once, with their name as it was entered and the number that they had. So they are on every district's ballot.
+2. A withdrawn candidate is off the ballot or contest that they were withdrawn from, and off any that's then made from it. Everyone else is on the ballot exactly once, with their name as it was entered and the number that they had. So they are on every district's ballot.
 3. In the drawn order, of two surnames, the one whose first differing letter was drawn earlier comes first. One that's a prefix of the other comes first, and hyphenated names compare part by part.
 4. Given names count only when the surnames tie exactly, and every tie is reported. A contest reports them once, from the drawn order.
 5. The position that's reported for two neighbors is the one that really decided between them. Every decision and sentence is true of the ballot that it's given for.
@@ -13,7 +13,7 @@
 7. A lot has each member of one unsettled group exactly once, and moves nobody outside that group. A lot that's refused changes nothing.
 8. No district's order depends on the order in which candidates or districts were entered, so a ballot with an unsettled group is never rotated.
 9. For each place on the ballot, the numbers of districts where any two candidates who haven't withdrawn hold that place differ by one at most.
-10. A withdrawal never changes which of two other candidates is higher in the drawn order, and never undoes a lot. A withdrawal that's refused changes nothing.
+10. A withdrawal never changes which of two other candidates is higher in the drawn order, and never undoes a lot. A withdrawal that's accepted gives back the entry that it took off, and one that's refused changes nothing.
 
 ## Other rules
 - Given names have their own lookup, and are compared by the drawn alphabet, as surnames are.
