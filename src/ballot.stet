@@ -28,6 +28,11 @@ pub type Ballot {
     }
   }
 
+  // No tie is hidden: names that were entered with the same text have the same key.
+  claim every a in @entries {
+    every b in @entries { tie_if_entered_alike(a, b) }
+  }
+
   // Each index of the candidate list is on the ballot or among the withdrawn, and only once.
   claim @entries.all_distinct(entry => entry.index)
   claim every entry in @entries { entry.index < @entries.size + @withdrawn.size }
@@ -167,6 +172,13 @@ spec fn keys_of(entry: Entry) -> Keys {
 
 spec fn have_same_keys(a: Entry, b: Entry) -> Bool {
   a.surname_key == b.surname_key and a.given_key == b.given_key
+}
+
+spec fn tie_if_entered_alike(a: Entry, b: Entry) -> Bool {
+  opaque
+
+  (if a.candidate.surname == b.candidate.surname { a.surname_key == b.surname_key })
+    and if a.candidate.given_names == b.candidate.given_names { a.given_key == b.given_key }
 }
 
 // Two people whose names don't tie are in the same order on every ballot that has the same draw,

@@ -66,3 +66,85 @@ test "a name is only checked against the same text, from the same lookup" {
   ballot = ballot_with(candidates, ["Ward", "LEE", "LEE", "Ann", "LI", "Ann"])
   expect numbers(ballot.entries) == [1, 3, 2] and ballot.ties().is_empty()
 }
+
+// With so few of each, names often repeat, and their answers often agree.
+table Name | text: Str {
+  lee      | "Lee"
+  capitals | "LEE"
+  spaced   | "Lee "
+  blank    | " "
+}
+
+table Answer | spelling: Str {
+  lee        | "Lee"
+  lower      | "lee"
+  mixed      | "lEE"
+  capitals   | "LEE"
+  hyphen     | "L-EE"
+}
+
+// One call of a lookup, for the candidate who has this number.
+data Call { number: Int, field: Text, name: Text, spelling: Text }
+
+// Returns the message for the first call whose key differs from an earlier one for the same name,
+// and how many calls there have been by then.
+fn model_refusal(calls: [Call]) -> (Text?, Int) {
+  for i, call in calls {
+    key = call.spelling.upper_ascii()
+    for earlier in calls[..i] {
+      earlier_key = earlier.spelling.upper_ascii()
+      if earlier.field == call.field and earlier.name == call.name and earlier_key != key {
+        message = "the lookup spells the {call.field} \"{call.name}\" of candidate {call.number} "
+          + "as \"{call.spelling}\", but the same text got the key {earlier_key} "
+          + "for candidate {earlier.number}, not {key}"
+        return (message, i + 1)
+      }
+    }
+  }
+
+  (none, calls.size)
+}
+
+type People = List<(Name, Answer, Name, Answer)> where it.size <= 8
+
+test "whatever the lookups answer, a name has one key or is refused in its turn" (people: People) {
+  var candidates = List<Candidate>(), calls = List<Call>()
+  for i, (surname, surname_answer, given, given_answer) in people {
+    candidates.push(person(given.text, surname.text))
+    calls.push(Call {
+      number: i + 1,
+      field: "surname",
+      name: surname.text,
+      spelling: surname_answer.spelling,
+    })
+
+    if given is not :blank {
+      calls.push(Call {
+        number: i + 1,
+        field: "given names",
+        name: given.text,
+        spelling: given_answer.spelling,
+      })
+    }
+  }
+
+  answers = calls.map(call => call.spelling[..])
+  (expected, call_count) = model_refusal(calls)
+  expect refusal(candidates, answers) == expected
+  expect Log.lines.size == call_count
+  if expected is none { expect_no_hidden_tie(ballot_with(candidates, answers)) }
+}
+
+fn expect_no_hidden_tie(ballot: Ballot) {
+  for j, below in ballot.entries {
+    for i, above in ballot.entries[..j] {
+      if above.candidate.surname == below.candidate.surname {
+        expect ballot.pairs()[i..j].all(pair => ballot.ties().has(pair))
+      }
+
+      if above.candidate == below.candidate {
+        expect ballot.unsettled_groups().any(group => group.has(above) and group.has(below))
+      }
+    }
+  }
+}
