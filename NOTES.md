@@ -14,10 +14,12 @@ None.
 8. No district's order depends on the order in which candidates or districts were entered, so a ballot with an unsettled group is never rotated.
 9. For each place on the ballot, the numbers of districts where any two candidates who haven't withdrawn hold that place differ by one at most.
 10. A withdrawal never changes which of two other candidates is higher in the drawn order, and never undoes a lot. A withdrawal that's accepted gives back the entry that it took off, and one that's refused changes nothing.
+11. On a ballot, surnames that were entered with the same text tie, whatever the lookups answer, and if the given names were too, those candidates are in one group. A lookup that gives one text two keys is refused.
 
 ## Other rules
 - Given names have their own lookup, and are compared by the drawn alphabet, as surnames are.
 - A name that the lookup turns into no letters is refused, and so is a hyphen without a letter on each side.
+- If a lookup's answer for a repeated name isn't a key at all, it's refused for that, and not as a second key.
 - Given names that are blank aren't looked up, and that candidate goes above the others with the same surname.
 - All other given names are looked up, even where no surnames tie, so a name that a lookup can't handle is found whoever else is running.
 - When a candidate, a pair or a refusal is printed, a control character or a direction mark in a name is shown as an escape, such as `\u{d}`. The fields keep the name as it was entered.

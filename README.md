@@ -160,7 +160,7 @@ isn't updated, so ask for it again.
 | Call | What it does |
 |-|-|
 | `Alphabet(drawn)` | Reads the 26 letters, in either case, with or without white space or commas between them. It fails with an `AlphabetError` that names all the missing and repeated letters, or the first character that isn't a letter. |
-| `Ballot(alphabet, candidates, surname_lookup, given_lookup)` | Orders the candidates. It fails with a lookup's own failure, or with a `NameError` for the first name whose letters can't be used. |
+| `Ballot(alphabet, candidates, surname_lookup, given_lookup)` | Orders the candidates. It fails with a lookup's own failure, or with a `NameError` for the first name whose letters can't be used, or that gets a second key. |
 | `ballot.entries` | The candidates from the top down. Each entry also has its `index` in your list, and the keys that it was sorted by. |
 | `ballot.pairs()` | Each two neighbors, as `above`, `below` and a `decision`. A pair prints as a sentence. |
 | `ballot.ties()` | The pairs whose surnames tie exactly. |
@@ -180,6 +180,11 @@ A **lookup** turns a name into its key: letters from A to Z in either case, with
 It has to deal with everything else, so to treat a space as a break between parts, return a hyphen
 for it. It may read a table, and it may fail, but it can't change the candidate list. If both
 lookups can fail, they need the same type of failure.
+
+A lookup has to give **one key for each name**, or it could hide a tie. If it gives another key for
+exactly the same text, the `NameError` has the `field`, the `name` and this candidate's `index`, and
+its `problem` is `:two_keys`, with the `first_index` that had the name, its `first_key` and the new
+`key`. Answers that differ only in case are one key. Surnames aren't checked against given names.
 
 A **decision** is `:surname(position)`, `:given_names(position)`, `:unresolved`, `:lot` or
 `:rotation(rotation)`. A position has a `part` and a `letter`, which count from 1 in the key, so the
@@ -224,6 +229,8 @@ The package doesn't panic, unless a lookup does or memory runs out.
 - The reason that's chosen for a pair's sentence is true. Putting it into words is only tested.
 - `ballot.ties()` has exactly the neighbors whose surnames tie, and candidates who tie are never
   separated by someone who doesn't.
+- Whatever the lookups answer, surnames that were entered with the same text tie. If the given names
+  were too, those candidates are in one group.
 
 ### Lots
 
@@ -261,9 +268,10 @@ The package doesn't panic, unless a lookup does or memory runs out.
 ### Where the proofs stop
 
 What's said above of a new ballot and of a `NameError` is proved for lookups that always give the
-same answer, or always fail, for the same name (proved.stet). Even for lookups that don't, it's
-proved that everyone is on the ballot once and that nothing panics (test/importer.sh). The rest is
-proved for any keys, wherever they came from.
+same answer, or always fail, for the same name (proved.stet). Those are never refused for a second
+key. Even for other lookups, it's proved that everyone is on the ballot once, that the same text has
+the same key, and that nothing panics (test/importer.sh). The rest is proved for any keys, wherever
+they came from.
 
 No proof can say whether a lookup follows your local rules, what's in a `NameError` that a lookup
 makes for itself, or whether a lot was fairly drawn.
@@ -281,7 +289,8 @@ makes for itself, or whether a lot was fairly drawn.
 - A control character or a direction mark in a name is never printed raw.
 - Each lookup is called once for each candidate, except for blank given names, and never after a
   failure. A lookup's own failure reaches you unchanged.
-- A lookup that changes its answers still gives a ballot in the order of the answers that it gave.
+- A lookup that changes its answers is refused as soon as a name gets a second key, with the right
+  name, keys and candidates. Otherwise the ballot is in the order of the answers that it gave.
 - The examples above print what's shown, and the compiler refuses a lookup that edits the list, or
   a pair that doesn't come from a ballot.
 - 100,000 candidates are put in the right order. That takes under a second, but no test times it.

@@ -48,6 +48,7 @@ pub type Miscount = alphabet.Miscount
 pub type NameError = entry.NameError
 pub type Field = entry.Field
 pub type KeyError = key.KeyError
+pub type TwoKeys = key.TwoKeys
 pub type LotError = lot.LotError
 pub type RotationError = contest.RotationError
 pub type UnknownDistrict = contest.UnknownDistrict

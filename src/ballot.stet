@@ -4,8 +4,9 @@ part groups, withdrawal
 
 import ./alphabet { Alphabet }
 import ./comparison { key_is_before, keys_are_totally_ordered, precedes }
-import ./entry { Candidate, Entry, Keys, NameError, can_collate, collate, named }
+import ./entry { Candidate, Entry, Keys, NameError, can_collate, named }
 import ./lot { LotError, has_member, in_order_drawn, is_repeated }
+import ./name_list { NameList }
 import ./pair { Pair }
 
 pub type Ballot {
@@ -49,8 +50,8 @@ Ballot is Equal
 
 // Puts the candidates in ballot order. Each lookup turns a name into its collation letters, which
 // are A to Z in either case, with a hyphen between parts. It's called once for each candidate,
-// in the order given, but not for blank given names. The first failure stops the calls, and a
-// lookup's own failure is passed on.
+// in the order given, but not for blank given names, and has to give one key for each text. The
+// first failure stops the calls, and a lookup's own failure is passed on.
 pub fn Ballot.new<E>(
   alphabet: Alphabet,
   candidates: [Candidate],
@@ -83,12 +84,27 @@ pub fn Ballot.new<E>(
       and every i in 0..error.index { can_collate(candidates[i], surname_lookup, given_lookup) }
   }
 
-  var keys = List<Keys>()
+  var surnames = NameList(:surname), given = NameList(:given_names)
   for index, candidate in candidates {
-    keys.push(collate(index, candidate, surname_lookup, given_lookup))
+    invariant surnames.names.size == index and given.names.size == index
+    invariant surnames.field == :surname and given.field == :given_names
+    invariant every i in 0..index { can_collate(candidates[i], surname_lookup, given_lookup) }
+    invariant every i in 0..index {
+      entry = entry_at(surnames, given, i)
+      entry.candidate == candidates[i]
+        and keys_of(entry).are_those_of(candidates[i], surname_lookup, given_lookup)
+    }
+
+    surnames.add(candidate.surname, surname_lookup(candidate.surname))
+    if candidate.given_names.is_blank() {
+      given.add_blank(candidate.given_names)
+    } else {
+      given.add(candidate.given_names, given_lookup(candidate.given_names))
+    }
   }
 
-  arrange(alphabet, candidates, keys)
+  prove as_entered(surnames, given).map(entry => entry.candidate) == candidates
+  arrange(alphabet, surnames, given)
 }
 
 // Returns each two neighbors on the ballot, from the top down, with what decided between them.
@@ -115,26 +131,16 @@ pub fn Ballot.ties(self) -> List<Pair> {
   @pairs().filter(pair => pair.decision is not :surname(_))
 }
 
-// This numbers the entries itself, so that it needs no `proved require`. Every program that imports
+// This builds the entries itself, so that it needs no `proved require`. Every program that imports
 // the package would have to prove one for its own lookups, and couldn't if they had effects.
-fn arrange(alphabet: Alphabet, candidates: [Candidate], keys: [Keys]) -> Ballot {
-  require keys.size == candidates.size
+fn arrange(alphabet: Alphabet, surnames: NameList, given: NameList) -> Ballot {
+  require surnames.names.size == given.names.size
 
   claim result.alphabet == alphabet and not result.is_settled.has(true)
   claim result.withdrawn.is_empty()
-  claim is_permutation(result.entries.map(entry => entry.candidate), candidates)
-  claim every entry in result.entries {
-    candidates.get(entry.index) == entry.candidate and keys.get(entry.index) == keys_of(entry)
-  }
+  claim is_permutation(result.entries, as_entered(surnames, given))
 
-  var entries = List.filled_by(candidates.size, index => Entry {
-    index,
-    candidate: candidates[index],
-    surname_key: keys[index].surname,
-    given_key: keys[index].given,
-  })
-
-  prove entries.map(entry => entry.candidate) == candidates
+  var entries = as_entered(surnames, given)
   prove entries.all_distinct(entry => entry.index)
   prove is_strict_weak_order(entries, (a, b) => belongs_above(alphabet, a, b))
   prove is_strict_weak_order(entries, (a, b) => goes_above(alphabet, a, b))
@@ -142,6 +148,25 @@ fn arrange(alphabet: Alphabet, candidates: [Candidate], keys: [Keys]) -> Ballot 
   prove entries.sorted((a, b) => belongs_above(alphabet, a, b))
   prove entries.all_distinct(entry => entry.index)
   Ballot { alphabet, entries, is_settled: List.filled(entries.size, false) }
+}
+
+fn as_entered(surnames: NameList, given: NameList) -> List<Entry> {
+  require surnames.names.size == given.names.size
+
+  List.filled_by(surnames.names.size, index => entry_at(surnames, given, index))
+}
+
+fn entry_at(surnames: NameList, given: NameList, index: Size) -> Entry {
+  require index < surnames.names.size, index < given.names.size
+
+  surname = surnames.names[index]
+  given_names = given.names[index]
+  Entry {
+    index,
+    candidate: Candidate { surname: surname.text, given_names: given_names.text },
+    surname_key: surname.key,
+    given_key: given_names.key,
+  }
 }
 
 fn goes_above(alphabet: Alphabet, a: Entry, b: Entry) -> Bool {

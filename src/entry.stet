@@ -45,34 +45,7 @@ NameError is Shown {
   }
 }
 
-// Looks up a candidate's names. Given names that are blank aren't looked up.
-pub fn collate<E>(
-  index: Size,
-  candidate: Candidate,
-  surname_lookup: readonly fn(Str) -> Text fails E,
-  given_lookup: readonly fn(Str) -> Text fails E,
-) -> Keys fails NameError | E {
-  claim if succeeds { result.are_those_of(candidate, surname_lookup, given_lookup) }
-  claim if succeeds {
-    result.given.parts.is_empty() == candidate.given_names.is_blank()
-  }
-
-  claim succeeds == can_collate(candidate, surname_lookup, given_lookup)
-  claim if fails NameError(error) {
-    error.index == index and error.is_true_of(candidate, surname_lookup, given_lookup)
-  }
-
-  surname = to_key(index, :surname, candidate.surname, surname_lookup(candidate.surname))
-  given = if candidate.given_names.is_blank() {
-    Key.empty()
-  } else {
-    to_key(index, :given_names, candidate.given_names, given_lookup(candidate.given_names))
-  }
-
-  Keys { surname, given }
-}
-
-fn to_key(index: Size, field: Field, name: Str, spelling: Str) -> Key fails NameError {
+pub fn to_key(index: Size, field: Field, name: Str, spelling: Str) -> Key fails NameError {
   claim succeeds == is_well_formed(spelling.char_list())
   claim if succeeds { result.spells(spelling.char_list()) }
   claim if fails error {

@@ -1,3 +1,6 @@
+import ./alphabet { Alphabet, AlphabetError }
+import ./ballot { Ballot }
+
 fn as_written(name: Str) -> Text { name }
 
 fn without_particle(name: Str) -> Text { name.trim_prefix("Al").trim() }
@@ -6,31 +9,40 @@ data NotListed {}
 
 fn never_listed(_name: Str) -> Text { fail NotListed {} }
 
+// Enters this candidate after two others, and returns their entry.
+fn third_entry<E>(
+  candidate: Candidate,
+  surname_lookup: readonly fn(Str) -> Text fails E,
+  given_lookup: readonly fn(Str) -> Text fails E,
+) -> Entry fails AlphabetError | NameError | E {
+  candidates = [Candidate { surname: "Ruiz" }, Candidate { surname: "Ward" }, candidate]
+  ballot = Ballot(Alphabet("RWQOJMVAHBSGZXNTCIEKUPDYFL"), candidates, surname_lookup, given_lookup)
+  ballot.entries.first_where(entry => entry.index == 2) else panic("everyone is on the ballot")
+}
+
 test "each name goes through its own lookup" {
-  keys =
-    collate(0, Candidate { surname: "Al Rashid", given_names: "Al" }, without_particle, as_written)
-  expect keys.surname == Key("RASHID") and keys.given == Key("AL")
+  entry =
+    third_entry(Candidate { surname: "Al Rashid", given_names: "Al" }, without_particle, as_written)
+  expect entry.surname_key == Key("RASHID") and entry.given_key == Key("AL")
 }
 
 test "blank given names aren't looked up" {
-  keys = collate(
-    0,
+  entry = third_entry(
     Candidate { surname: "Sukarno", given_names: each("", " ") },
     as_written,
     never_listed,
   )
-  expect keys.given == Key.empty()
+  expect entry.given_key == Key.empty()
 }
 
 test "a lookup's own failure reaches the caller" {
   candidate = Candidate { surname: "Lee", given_names: "Ann" }
-  expect collate(0, candidate, never_listed, as_written) fails NotListed {}
-  expect collate(0, candidate, as_written, never_listed) fails NotListed {}
+  expect third_entry(candidate, never_listed, as_written) fails NotListed {}
+  expect third_entry(candidate, as_written, never_listed) fails NotListed {}
 }
 
 fn refusal(surname: Str, given_names: Str) -> Text {
-  _ = collate(
-    2,
+  _ = third_entry(
     Candidate { surname, given_names },
     without_particle,
     without_particle,

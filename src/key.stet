@@ -11,7 +11,11 @@ Key is Shown {
   }
 }
 
-pub type KeyError = no_letters | not_a_letter(Char) | stray_hyphen
+// Why a lookup's answer can't be used as a name's key.
+pub type KeyError = no_letters | not_a_letter(Char) | stray_hyphen | two_keys(TwoKeys)
+
+// A lookup gave `key` for a name, but `first_key` when the candidate at `first_index` had it.
+pub data TwoKeys { first_index: Size, first_key: Key, key: Key }
 
 KeyError is Shown {
   fn text(self) -> Text {
@@ -19,6 +23,8 @@ KeyError is Shown {
       :no_letters => "it has no letters"
       :not_a_letter(found) => "{describe(found)} isn't a hyphen or a letter from A to Z"
       :stray_hyphen => "a hyphen needs a letter on each side"
+      :two_keys(TwoKeys { first_index, first_key, key }) =>
+        "the same text got the key {first_key} for candidate {first_index + 1}, not {key}"
     }
   }
 }
@@ -62,6 +68,7 @@ pub spec fn KeyError.is_true_of(self, characters: [Char]) -> Bool {
     :not_a_letter(found) => characters.first_where(c => not is_allowed(c)) == found
     :stray_hyphen =>
       not characters.is_empty() and pieces_of(characters).any(piece => piece.is_empty())
+    :two_keys(_) => false  // No spelling has this fault by itself.
   }
 }
 

@@ -114,6 +114,14 @@ fn look_up(name: Str) -> Text { Rules.spelling(name) else fail NotListed {} }
 
 pub fn order(alphabet: Alphabet, candidates: [Candidate]) -> Ballot {
   claim if succeeds { is_permutation(result.entries.map(entry => entry.candidate), candidates) }
+  claim if succeeds {
+    every a in result.entries {
+      every b in result.entries {
+        (if a.candidate.surname == b.candidate.surname { a.surname_key == b.surname_key })
+          and if a.candidate.given_names == b.candidate.given_names { a.given_key == b.given_key }
+      }
+    }
+  }
 
   Ballot(alphabet, candidates, look_up, look_up)
 }

@@ -70,9 +70,9 @@ test "a refusal quotes the answer that it already has, and stops there" {
   expect calls() == ["surname O'Neil"]
 }
 
-// The proofs of `Ballot.new` don't cover such a lookup.
-test "a lookup that keeps changing its answer loses nobody" (size: u8) {
-  candidates = List.filled_by(size, n => Candidate { surname: "Lee", given_names: "{n}" })
+// The claims on `Ballot.new` don't cover such a lookup. A repeated name is for two_keys.tests.
+test "a lookup that answers at random loses nobody" (size: u8) {
+  candidates = List.filled_by(size, n => Candidate { surname: "Lee {n}", given_names: "{n}" })
   ballot = Ballot(Alphabet(draw), candidates, _ => any_letter(), _ => any_letter())
   expect ballot.entries.sorted_by(entry => entry.index).map(entry => entry.candidate) == candidates
   expect ballot.entries.map(entry => (rank(entry.surname_key), rank(entry.given_key))).is_sorted()

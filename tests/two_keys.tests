@@ -1,6 +1,6 @@
 // Lookups that change their answers, as one might if its table were edited meanwhile.
 
-import ballotorder { Alphabet, Ballot, Candidate }
+import ballotorder { Alphabet, Ballot, Candidate, Key, NameError, TwoKeys }
 import system { FakeLog }
 import ./helpers { numbers }
 
@@ -53,6 +53,29 @@ test "given names that get a second key are refused, and nobody later is looked 
     == `the lookup spells the given names "Ann" of candidate 3 as "ANNE", `
       + "but the same text got the key ANN for candidate 1, not ANNE"
   expect Log.lines.size == 6
+}
+
+test "a caller can read each part of the refusal" {
+  var refused: NameError? = none
+  _ = ballot_with(two_ann_lees(), ["Li", "Ann", "Ward", "Al", "lee"]) catch NameError(error) {
+    refused = error
+  }
+
+  expect refused == NameError {
+    index: 2,
+    field: :surname,
+    name: "Lee",
+    spelling: "lee",
+    problem: :two_keys(TwoKeys { first_index: 0, first_key: Key("LI"), key: Key("LEE") }),
+  }
+}
+
+test "a second answer that's no key at all is refused for that" {
+  expect ballot_with(two_ann_lees(), ["Lee", "Ann", "Ward", "Al", "Lee-"]) fails NameError {
+    index: 2,
+    problem: :stray_hyphen,
+    ..,
+  }
 }
 
 test "answers that differ only in case are one key" {

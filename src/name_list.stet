@@ -1,0 +1,88 @@
+// The candidates' surnames, or their given names, with one key for each text.
+
+import ./entry { Field, NameError, to_key }
+import ./key { Key, TwoKeys, is_well_formed }
+
+pub data KeyedName { text: Text, key: Key }
+
+pub type NameList {
+  pub readonly field: Field,
+  pub readonly names: List<KeyedName> = [],  // One for each candidate, in the order entered.
+  first_indexes: Map<Text, Size> = Map(),    // Where each text first is in `names`.
+}
+  claim every text, first in @first_indexes { is_first_with(@names, text, first) }
+
+  // Each name has the key that its text was first given.
+  claim every name in @names {
+    @first_indexes.get(name.text) is some(first) and @names.get(first) == name
+  }
+
+pub fn NameList.new(field: Field) -> NameList { NameList { field } }
+
+// Adds the next candidate's name, with what its lookup returned. That's refused if it isn't a key,
+// or if the same text has had another.
+pub fn NameList.add(edit self, name: Str, spelling: Str) fails NameError {
+  spec before = old @names
+  spec characters = spelling.char_list()
+
+  claim succeeds
+    == (is_well_formed(characters) and every earlier in before {
+      if earlier.text == name { earlier.key.spells(characters) }
+    })
+
+  claim if succeeds { @names.size == (old @names).size + 1 }
+  claim if succeeds {
+    @names[..before.size] == before
+      and @names[before.size].text == name
+      and @names[before.size].key.spells(characters)
+  }
+
+  claim if fails error {
+    error.index == before.size
+      and error.field == @field
+      and error.name == name
+      and error.spelling == spelling
+      and if error.problem is :two_keys(keys) {
+        is_first_with(before, name, keys.first_index)
+          and keys.first_key == before[keys.first_index].key
+          and keys.key.spells(characters)
+          and keys.key != keys.first_key
+      } else {
+        not is_well_formed(characters) and error.problem.is_true_of(characters)
+      }
+  }
+
+  @push(name, spelling, to_key(@names.size, @field, name, spelling))
+}
+
+// Adds given names that are blank, and so aren't looked up.
+pub fn NameList.add_blank(edit self, name: Str) fails NameError {
+  claim succeeds == every earlier in old @names {
+    if earlier.text == name { earlier.key.parts.is_empty() }
+  }
+
+  claim if succeeds { @names.size == (old @names).size + 1 }
+
+  @push(name, "", Key.empty())
+}
+
+fn NameList.push(edit self, name: Str, spelling: Str, take key: Key) fails NameError {
+  claim if succeeds { @names.size == (old @names).size + 1 }
+
+  index = @names.size
+  first_index = @first_indexes.get_or_insert(name, index)
+
+  // Nobody can tell which of two keys is right, and keeping both would hide a tie.
+  if @names.get(first_index) is some(first) and first.key != key {
+    keys = TwoKeys { first_index, first_key: first.key, key }
+    fail NameError { index, field: @field, name, spelling, problem: :two_keys(keys) }
+  }
+
+  @names.push(KeyedName { text: name, key })
+}
+
+spec fn is_first_with(names: [KeyedName], text: Str, index: Int) -> Bool {
+  0 <= index < names.size
+    and names[index].text == text
+    and every i in 0..index { names[i].text != text }
+}
