@@ -293,7 +293,7 @@ makes for itself, or whether a lot was fairly drawn.
   name, keys and candidates. Otherwise the ballot is in the order of the answers that it gave.
 - The examples above print what's shown, and the compiler refuses a lookup that edits the list, or
   a pair that doesn't come from a ballot.
-- 100,000 candidates are put in the right order. That takes under a second, but no test times it.
+- 200,000 candidates are put in the right order. That takes under a second, but no test times it.
   Then 1,000 of them withdraw, which takes about half a millisecond each.
 - 200 candidates are rotated over 30,000 districts. Reading every district's entries and pairs takes
   under two seconds, but no test times it. Then half of the candidates withdraw.
