@@ -105,13 +105,18 @@ Ann Lee is first in [19]
 ## When a candidate withdraws
 
 Don't enter the list again. Withdraw them from the ballot or, once it's rotated, from the contest.
-Everyone else keeps their number, and lots stand.
+Everyone else keeps their number, and lots stand. The call gives back the entry that it took off, so
+read that out: an index counts from 0, and passing a candidate's number takes off the next one.
 
 ```stet
-import elections/ballotorder { Alphabet, Ballot, Candidate, Contest }
+import elections/ballotorder { Alphabet, Ballot, Candidate, Contest, Entry }
 import text_search
 
 fn letters(name: Str) -> Text { text_search.fold(name).replace(" ", "") }
+
+fn read_out(entry: Entry) {
+  Console.print("Took off {entry.candidate}, candidate {entry.index + 1}")
+}
 
 fn main() {
   candidates: List<Candidate> = [
@@ -124,11 +129,11 @@ fn main() {
   var ballot = Ballot(Alphabet("RWQOJMVAHBSGZXNTCIEKUPDYFL"), candidates, letters, letters)
 
   // 1. Candidate 3 withdraws before the rotation. As in a lot, an index counts from 0.
-  ballot.withdraw(3 - 1)
+  read_out(ballot.withdraw(3 - 1))
 
   // 2. Candidate 2 withdraws after it. Use the contest, which has its own copy of the ballot.
   var contest = Contest(ballot, [19, 12, 14])
-  contest.withdraw(2 - 1)
+  read_out(contest.withdraw(2 - 1))
 
   // 3. Make up every district's ballot again, since those who remain are rotated afresh.
   for number in contest.districts {
@@ -143,6 +148,8 @@ fn main() {
 }
 ```
 ```text
+Took off Eva Martel, candidate 3
+Took off Al Ward, candidate 2
 District 12: Ana Martín, Bo Lee
 District 14: Bo Lee, Ana Martín
 District 19: Ana Martín, Bo Lee
@@ -166,14 +173,14 @@ isn't updated, so ask for it again.
 | `ballot.ties()` | The pairs whose surnames tie exactly. |
 | `ballot.unsettled_groups()` | The groups that still need a lot, from the top down, each as a list of entries. |
 | `ballot.settle(lot)` | Puts one group in the order drawn. The lot has each member's `index`, **counted from 0**. It fails with a `LotError`, and changes nothing, unless it has each member of one unsettled group once, and nobody else. If it has someone who has withdrawn, that's the fault that it names. |
-| `ballot.withdraw(index)` | Takes a candidate off the ballot, by their `index`, **counted from 0**. It fails with a `WithdrawalError`, and changes nothing, if they aren't in the list or have already withdrawn. |
+| `ballot.withdraw(index)` | Takes a candidate off the ballot, by their `index`, **counted from 0**, and returns their entry. It fails with a `WithdrawalError`, and changes nothing, if they aren't in the list or have already withdrawn. |
 | `ballot.withdrawn` | The entries of those who have withdrawn, in the order of your list. |
 | `Contest(ballot, districts)` | Rotates the ballot over the districts' numbers, which may be in any order and have gaps. It fails with a `RotationError` if there are none, if one is repeated or below 1, or else if a group is unsettled. |
 | `contest.districts`, `contest.drawn` | The districts' numbers in rising order, and the ballot in the drawn order. |
 | `contest.ballot(number)` | That district's ballot, which has `entries()` and `pairs()`. It fails with `UnknownDistrict` for a number outside the contest. |
 | `contest.ties()` | The drawn order's ties, including those that a rotation parts. |
 | `contest.first_places()` | For each candidate in the drawn order, their `entry` and the `districts` where they're first, in rising order. |
-| `contest.withdraw(index)` | Takes a candidate out of the drawn order, and so off every district's ballot. It fails as `ballot.withdraw` does. |
+| `contest.withdraw(index)` | Takes a candidate out of the drawn order, and so off every district's ballot. It returns their entry, or fails, as `ballot.withdraw` does. |
 | `contest.withdrawn()` | The entries of those who have withdrawn, before the rotation or after it, in the order of your list. |
 
 A **lookup** turns a name into its key: letters from A to Z in either case, with `-` between parts.
@@ -258,8 +265,9 @@ The package doesn't panic, unless a lookup does or memory runs out.
 
 - A withdrawal, from a ballot or a contest, is accepted exactly when the candidate is on the ballot.
   A refusal has their index and the true reason, and changes nothing.
-- A withdrawal takes off that one candidate. The others keep their names, their indexes and their
-  lots, and nobody needs a lot who didn't before. A contest keeps its districts.
+- A withdrawal takes off that one candidate, and gives back their entry. The others keep their
+  names, their indexes and their lots, and nobody needs a lot who didn't before. A contest keeps
+  its districts.
 - Nobody passes anyone else in the drawn order. **In a district they can,** since those who remain
   are rotated afresh.
 - Every candidate is either on the ballot or in `ballot.withdrawn`, once, and the withdrawn are in

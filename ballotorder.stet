@@ -8,7 +8,8 @@
 // To rotate it, `settle` each of its `unsettled_groups()` by lot, and make a
 // `Contest(ballot, districts)`. That gives the `ballot(number)` for each district.
 //
-// If a candidate drops out, `withdraw` them from the ballot or the contest.
+// If a candidate drops out, `withdraw` them from the ballot or the contest, which returns their
+// entry.
 
 pub module
 

@@ -106,9 +106,10 @@ pub fn Contest.ballot(self, district: Int) -> DistrictBallot fails UnknownDistri
   DistrictBallot(@drawn, district, turn)
 }
 
-// Takes the candidate who has this `index` out of the drawn order. Those who remain are rotated
-// afresh, so that they still share each place evenly, and any district's order may change.
-pub fn Contest.withdraw(edit self, index: Int) fails WithdrawalError {
+// Takes the candidate who has this `index` out of the drawn order, and returns their entry. Those
+// who remain are rotated afresh, so that they still share each place evenly, and any district's
+// order may change.
+pub fn Contest.withdraw(edit self, index: Int) -> ignorable Entry fails WithdrawalError {
   spec before = old self
 
   claim succeeds == has_member(before.drawn.entries, index)
@@ -119,6 +120,8 @@ pub fn Contest.withdraw(edit self, index: Int) fails WithdrawalError {
   claim if succeeds {
     @drawn.follows_withdrawal(before.drawn.value, index) and @districts == before.districts
   }
+
+  claim if succeeds { result.index == index and before.drawn.entries.has(result) }
 
   @drawn.edit_value(drawn => drawn.withdraw(index))
 }

@@ -14,10 +14,10 @@ WithdrawalError is Shown {
   }
 }
 
-// Takes the candidate who has this `index` off the ballot, and lists them in `withdrawn`. The
-// others keep their indexes, their order and their lots. A withdrawal that's refused changes
-// nothing.
-pub fn Ballot.withdraw(edit self, index: Int) fails WithdrawalError {
+// Takes the candidate who has this `index` off the ballot, lists them in `withdrawn`, and returns
+// their entry. The others keep their indexes, their order and their lots. A withdrawal that's
+// refused changes nothing.
+pub fn Ballot.withdraw(edit self, index: Int) -> ignorable Entry fails WithdrawalError {
   spec before = old self
 
   claim succeeds == has_member(before.entries, index)
@@ -26,6 +26,7 @@ pub fn Ballot.withdraw(edit self, index: Int) fails WithdrawalError {
   }
 
   claim if succeeds { @follows_withdrawal(before, index) }
+  claim if succeeds { result.index == index and before.entries.has(result) }
 
   proof everyone_is_accounted_for(self, index)
   if @has_withdrawn(index) { fail :already_withdrawn(index) }
@@ -34,6 +35,7 @@ pub fn Ballot.withdraw(edit self, index: Int) fails WithdrawalError {
   at = @withdrawn.partition_point(entry => entry.index < index)
   @withdrawn.insert(at, @entries.remove(place))
   _ = @is_settled.remove(place)
+  @withdrawn[at]
 }
 
 fn Ballot.has_withdrawn(self, index: Int) -> Bool { @withdrawn.any(entry => entry.index == index) }

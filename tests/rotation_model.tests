@@ -48,14 +48,18 @@ fn Model.settle(edit self, lot: [Int]) -> Bool {
   true
 }
 
-// Returns the refusal, if there is one.
-fn Model.withdraw(edit self, index: Int) -> WithdrawalError? {
-  if not (0 <= index < @entries.size + @withdrawn.size) { return :no_such_candidate(index) }
+type Outcome = took_off(Entry) | refused(WithdrawalError)
+
+fn Model.withdraw(edit self, index: Int) -> Outcome {
+  if not (0 <= index < @entries.size + @withdrawn.size) {
+    return :refused(:no_such_candidate(index))
+  }
+
   leaving = @entries.filter(entry => entry.index == index)
-  if leaving.is_empty() { return :already_withdrawn(index) }
+  if leaving.is_empty() { return :refused(:already_withdrawn(index)) }
   @entries.retain(entry => entry.index != index)
   @withdrawn = (@withdrawn + leaving).sorted_by(entry => entry.index)
-  none
+  :took_off(leaving[0])
 }
 
 // Whether a refusal names a fault that's really there.
@@ -113,9 +117,8 @@ fn settle_both(edit ballot: Ballot, edit model: Model, lot: [Int]) {
 }
 
 fn withdraw_from_both(edit ballot: Ballot, edit model: Model, index: Int) {
-  var refusal: WithdrawalError? = none
-  ballot.withdraw(index) catch problem { refusal = problem }
-  expect refusal == model.withdraw(index)
+  outcome = Outcome.took_off(ballot.withdraw(index)) catch problem { Outcome.refused(problem) }
+  expect outcome == model.withdraw(index)
 }
 
 fn expect_same(ballot: Ballot, model: Model) {
@@ -262,8 +265,7 @@ test "after any withdrawals, a contest is a fair rotation of those who remain" (
   var contest = Contest(drawn, districts), remaining = numbers(drawn.entries)
   for choice in choices.first_items(names.size) {
     number = remaining.remove(choice % remaining.size)
-    contest.withdraw(number - 1)
-    drawn.withdraw(number - 1)
+    expect contest.withdraw(number - 1) == drawn.withdraw(number - 1)
   }
 
   expect numbers(contest.drawn.entries) == remaining and contest.withdrawn() == drawn.withdrawn

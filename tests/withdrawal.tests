@@ -19,6 +19,18 @@ test "a withdrawn candidate comes off the ballot, and the new neighbors are expl
   expect numbers(ballot.withdrawn) == [3]
 }
 
+test "a withdrawal gives back the entry that it took off" {
+  var ballot = four_candidates()
+  ward = ballot.withdraw(candidate(2))
+  expect "{ward.candidate}" == "Al Ward" and numbers([ward]) == [2]
+
+  var contest = Contest(ballot, [19, 12, 14])
+  lee = contest.withdraw(candidate(1))
+  expect "{lee.candidate}" == "Bo Lee" and numbers([lee]) == [1]
+  expect contest.withdraw(candidate(1)) fails :already_withdrawn(0)
+  expect contest.withdrawn() == [lee, ward]
+}
+
 // Returns the message for a withdrawal, and expects a refusal to leave the ballot as it was.
 fn refusal(ballot: Ballot, index: Int) -> Text {
   var tried = copy ballot
