@@ -50,3 +50,32 @@ test "a surname is filed under the word after its particles, however it's spaced
 
   expect surname_letters(each(typed, copy typed.trim())) == surname.lower_ascii()
 }
+
+fn filed_as(surname: Str) -> Text { surname_letters(surname).upper_ascii() }
+
+test filed_as {
+  "de los Santos"  => "SANTOS"
+  "van de Kamp"    => "KAMP"
+  "van den Berg"   => "BERG"
+  " De  Las Casas" => "CASAS"
+  "de la Peña"     => "PENA"
+  "Văn Công"       => "VANCONG"
+  "de Lá Cruz"     => "LACRUZ"
+  "Vance"          => "VANCE"
+  "de los"         => "LOS"
+  "De"             => "DE"
+}
+
+test "de los Santos ties with Santos" {
+  candidates: List<Candidate> = [
+    Candidate { surname: "de los Santos", given_names: "Ana" },
+    Candidate { surname: "Cruz", given_names: "José" },
+    Candidate { surname: "Santos", given_names: "Eva" },
+  ]
+
+  ballot =
+    Ballot(Alphabet("RWQOJMVAHBSGZXNTCIEKUPDYFL"), candidates, surname_letters, plain_letters)
+  expect ballot.entries.map(entry => entry.index + 1) == [1, 3, 2]
+  expect ballot.ties().map(tie => (tie.above.index + 1, tie.below.index + 1)) == [(1, 3)]
+  expect ballot.ties()[0].decision is :given_names(_)
+}
