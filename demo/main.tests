@@ -79,3 +79,62 @@ test "de los Santos ties with Santos" {
   expect ballot.ties().map(tie => (tie.above.index + 1, tie.below.index + 1)) == [(1, 3)]
   expect ballot.ties()[0].decision is :given_names(_)
 }
+
+// Each word as it's typed, its letters, and whether it has an accent.
+table Word       | typed: Str   | letters: Str | has_accent: Bool {
+  de             | "de"         | "DE"         | false
+  la             | "La"         | "LA"         | false
+  las            | "las"        | "LAS"        | false
+  los            | "LOS"        | "LOS"        | false
+  van            | "Van"        | "VAN"        | false
+  den            | "den"        | "DEN"        | false
+  der            | "der"        | "DER"        | false
+  invisible_mark | "\u{200e}de" | "DE"         | false
+  full_width     | "ｖａｎ"     | "VAN"        | false
+  acute          | "Lá"         | "LA"         | true
+  breve          | "Văn"        | "VAN"        | true
+  combining      | "de\u{301}"  | "DE"         | true
+  stroke         | "Đe"         | "DE"         | true
+  longer         | "Vance"      | "VANCE"      | false
+  hyphenated     | "la-Peña"    | "LA-PENA"    | true
+}
+
+fn model_key(words: [Word]) -> Text {
+  unaccented = words.map(word => if word.has_accent { "" } else { word.letters })
+  dropped = match unaccented {
+    ["DE", "LA" | "LAS" | "LOS", _, ..] | ["VAN", "DE" | "DEN" | "DER", _, ..] => 2
+    ["DE" | "VAN", _, ..] => 1
+    else => 0
+  }
+
+  words[dropped..].map(word => word.letters).join("")
+}
+
+test "every surname of up to three words loses just its longest particle" {
+  for a in Word.all {
+    for b in Word.all {
+      for c in Word.all {
+        for size in 1..=3 {
+          words = [a, b, c]
+          expect filed_as(words[..size].map(word => word.typed).join(" "))
+            == model_key(words[..size])
+        }
+      }
+    }
+  }
+}
+
+table Gap   | text: Str {
+  single    | " "
+  double    | "  "
+  no_break  | "\u{a0}"
+  with_mark | " \u{200e} "
+}
+
+test "any surname loses just its longest particle, however it's spaced" (
+  start: Gap?,
+  words: List<(Word, Gap)>,
+) {
+  typed = "{start?.text else ""}" + words.map(((word, gap)) => "{word.typed}{gap.text}").join("")
+  expect filed_as(typed) == model_key(words.map(((word, _)) => word))
+}
