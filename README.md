@@ -39,7 +39,13 @@ Ana Martín is above Eva Martel: MARTIN and MARTEL first differ at letter 5, whe
 Eva Martel is above Inés Núñez: MARTEL and NUNEZ first differ at letter 1, where M was drawn before N.
 ```
 
-demo/main.stet is a longer example, with particles such as "de la", hyphens and a tie.
+demo/main.stet is a longer example, with particles, hyphens and a tie. Its particles are de, de la,
+de las, de los, van, van de, van den and van der. It drops the longest that begins the surname, as
+whole words, and leaves a word after it. Case and stray spaces don't matter, but a word with an
+accent is never a particle.
+
+**No list of particles suits every name, so an office has to bring its own.** This one files Văn
+Công as VANCONG, but as CONG if it's typed without accents, and it doesn't know "von" or "da".
 
 ## Lots and rotation, step by step
 
@@ -301,6 +307,7 @@ makes for itself, or whether a lot was fairly drawn.
   name, keys and candidates. Otherwise the ballot is in the order of the answers that it gave.
 - The examples above print what's shown, and the compiler refuses a lookup that edits the list, or
   a pair that doesn't come from a ballot.
+- The longer example's rule for particles, which is compared with a plain model.
 - 200,000 candidates are put in the right order. That takes under a second, but no test times it.
   Then 1,000 of them withdraw, which takes about half a millisecond each.
 - 200 candidates are rotated over 30,000 districts. Reading every district's entries and pairs takes

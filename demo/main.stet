@@ -2,6 +2,7 @@
 
 import ballotorder { Alphabet, Ballot, Candidate }
 import text_search
+import unicode
 
 // Accents, spaces, apostrophes and periods are ignored. Any other character is left for the package
 // to refuse, so that nobody's place depends on a letter that was silently dropped.
@@ -9,15 +10,31 @@ fn plain_letters(name: Str) -> Text {
   text_search.fold(name).replace(" ", "").replace("'", "").replace(".", "")
 }
 
-// This office ignores these four particles at the start of a surname, and no others.
+// These are one office's particles. No list suits every name, so bring your own.
+const particles: List<Text> = [
+  "de", "de la", "de las", "de los", "van", "van de", "van den", "van der",
+]
+
+// Drops the longest particle that begins the surname, as whole words, and leaves a word after it.
 fn surname_letters(surname: Str) -> Text {
   // A stray space mustn't hide a particle, or make one of a whole surname.
-  folded = text_search.fold(surname).split(' ').filter(word => not word.is_empty()).join(" ")
-  for particle in ["de la ", "de ", "van der ", "van "] {
-    if folded.strip_prefix(particle) is some(rest) { return plain_letters(rest) }
-  }
+  words = unicode
+    .split_where(surname, c => text_search.fold("{c}") == " ")
+    .filter(word => not text_search.fold(word).is_empty())
 
-  plain_letters(folded)
+  // A word keeps its accents for now, so that Văn isn't taken for van.
+  tidy =
+    words.map(word => if has_accent(word) { copy word } else { text_search.fold(word) }).join(" ")
+
+  // The longest particle leaves the shortest rest.
+  rest =
+    particles.filter_map(particle => tidy.strip_prefix("{particle} ")).min_by(each => each.size)
+  plain_letters(rest else tidy)
+}
+
+// Full-width letters and invisible marks aren't accents.
+fn has_accent(word: Str) -> Bool {
+  unicode.nfkc(word).chars.any(c => Int(c) > 0x7f and not unicode.is_default_ignorable(c))
 }
 
 fn main() {

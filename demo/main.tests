@@ -138,3 +138,8 @@ test "any surname loses just its longest particle, however it's spaced" (
   typed = "{start?.text else ""}" + words.map(((word, gap)) => "{word.typed}{gap.text}").join("")
   expect filed_as(typed) == model_key(words.map(((word, _)) => word))
 }
+
+test "a character that the lookup doesn't know is never dropped with a particle" {
+  stray = each("\t", "\u{200b}", "´", "2")
+  expect surname_letters(each("de{stray} Cruz", "{stray}de Cruz")).contains(stray)
+}
