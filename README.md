@@ -141,13 +141,16 @@ fn main() {
   var contest = Contest(ballot, [19, 12, 14])
   read_out(contest.withdraw(2 - 1))
 
-  // 3. Make up every district's ballot again, since those who remain are rotated afresh.
+  // 3. District 19 should have been 20. Rotate the contest's drawn order, and not `ballot`.
+  contest = Contest(contest.drawn, [12, 14, 20])
+
+  // 4. Make up every district's ballot again, since those who remain are rotated afresh.
   for number in contest.districts {
     names = contest.ballot(number).entries().map(entry => "{entry.candidate}")
     Console.print("District {number}: {names.join(", ")}")
   }
 
-  // 4. List who has withdrawn.
+  // 5. List who has withdrawn.
   for entry in contest.withdrawn() {
     Console.print("Withdrawn: {entry.candidate}, candidate {entry.index + 1}")
   }
@@ -158,7 +161,7 @@ Took off Eva Martel, candidate 3
 Took off Al Ward, candidate 2
 District 12: Ana Martín, Bo Lee
 District 14: Bo Lee, Ana Martín
-District 19: Ana Martín, Bo Lee
+District 20: Ana Martín, Bo Lee
 Withdrawn: Al Ward, candidate 2
 Withdrawn: Eva Martel, candidate 3
 ```
@@ -167,6 +170,14 @@ Withdrawn: Eva Martel, candidate 3
 name out would hand its first places to whoever was next, so the contest becomes the one that you'd
 get if the candidate had withdrawn before the rotation. A district's ballot that you already hold
 isn't updated, so ask for it again.
+
+**A ballot and a contest don't share withdrawals.** That can go wrong in two ways, and neither is
+refused:
+
+- A withdrawal from the ballot doesn't reach a contest that's already made, so the candidate stays
+  on every district's ballot. Once there's a contest, withdraw them from that.
+- Rotating the original ballot again brings back anyone who withdrew from the contest. To change the
+  districts, rotate the contest's own drawn order, as step 3 does with `contest.drawn`.
 
 ## Using it
 

@@ -42,6 +42,9 @@ UnknownDistrict is Shown {
 
 // Rotates a ballot over districts, whose numbers may be in any order and have gaps. The lowest gets
 // the drawn order, and each next one has the top name of the one before moved to the bottom.
+//
+// The contest has its own copy of the ballot, and the two don't share withdrawals. So to change a
+// contest's districts, pass its `drawn` here, and not the ballot that it was made from.
 pub fn Contest.new(ballot: Ballot, districts: [Int]) -> Contest fails RotationError {
   claim succeeds
     == (are_valid(districts)

@@ -181,3 +181,22 @@ test "a withdrawal from a contest doesn't reach a ballot that the caller already
   expect numbers(ballot.entries) == [2, 4, 3, 1] and numbers(held.entries()) == [4, 3, 1, 2]
   expect numbers(contest.ballot(14).entries()) == [3, 1, 4]
 }
+
+test "rotating a contest's own drawn order changes the districts, and keeps its withdrawals" {
+  var contest = Contest(four_candidates(), [19, 12, 14])
+  contest.withdraw(candidate(2))
+  corrected = Contest(contest.drawn, [12, 14, 20])
+  expect corrected.districts == [12, 14, 20]
+  expect orders(corrected) == ["Martín, Martel, Lee", "Martel, Lee, Martín", "Lee, Martín, Martel"]
+  expect corrected.withdrawn().map(entry => "{entry.candidate}") == ["Al Ward"]
+}
+
+test "a ballot and a contest that was made from it don't share withdrawals" {
+  var ballot = four_candidates()
+  var contest = Contest(ballot, [19, 12, 14])
+  contest.withdraw(candidate(2))
+  expect first_places(Contest(ballot, [12, 14, 20]))[0] == "Ward [12]"
+
+  ballot.withdraw(candidate(1))
+  expect numbers(contest.ballot(12).entries()) == [4, 3, 1]
+}
