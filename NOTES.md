@@ -20,8 +20,7 @@ None.
 - Given names have their own lookup, and are compared by the drawn alphabet, as surnames are.
 - A name that the lookup turns into no letters is refused, and so is a hyphen without a letter on each side.
 - If a lookup's answer for a repeated name isn't a key at all, it's refused for that, and not as a second key.
-- Given names that are blank aren't looked up, and that candidate goes above the others with the same surname.
-- All other given names are looked up, even where no surnames tie, so a name that a lookup can't handle is found whoever else is running.
+- All given names that aren't blank are looked up, even where no surnames tie, so a name that a lookup can't handle is found whoever else is running.
 - When a candidate, a pair or a refusal is printed, a control character or a direction mark in a name is shown as an escape, such as `\u{d}`. The fields keep the name as it was entered.
 - A lot, a withdrawal, their refusals and a `NameError` identify a candidate by `index`, which counts from 0, as an entry's does. Whatever is printed counts candidates from 1.
 - Of the sentences, only a lot's numbers the candidates. Namesakes whom a rotation puts side by side are read out without numbers.

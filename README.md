@@ -227,6 +227,10 @@ except where the drawn order's last name is just above its first. That pair's `r
 A key that's a prefix of another comes first, and so does a part. Under any draw, SMITH is above
 SMITH-JONES, which is above SMITHSON.
 
+**Leaving out given names wins a place.** Under any draw, a Ward whose given names are blank goes
+above every Ward who has some. That isn't refused, since some people have only one name, so check
+that nobody's were left out by mistake.
+
 ## What's proved
 
 The package doesn't panic, unless a lookup does or memory runs out.
