@@ -86,6 +86,7 @@ pub fn Ballot.new<E>(
 
   var surnames = NameList(:surname), given = NameList(:given_names)
   for index, candidate in candidates {
+    // Each list has a name for every candidate so far, with the key that its own lookup gives.
     invariant surnames.names.size == index and given.names.size == index
     invariant surnames.field == :surname and given.field == :given_names
     invariant every i in 0..index { can_collate(candidates[i], surname_lookup, given_lookup) }

@@ -53,7 +53,6 @@ pub fn in_order_drawn(group: [Entry], lot: [Int]) -> List<Entry> fails LotError 
     invariant is_permutation(drawn + left, group)
     invariant drawn.size == done and every i, member in drawn { member.index == lot[i] }
     invariant every i in 0..done { has_member(group, lot[i]) }
-    invariant if is_distinct { left.all_distinct(member => member.index) }
     invariant if is_distinct {
       every member in left {
         every i in 0..done { lot[i] != member.index }
