@@ -1,4 +1,5 @@
 import system { FakeLog, FakeStdout }
+import /tests/draw { draw }
 
 test "the demo prints the ballot, its reasons and its ties" {
   var stdout = FakeStdout.new()
@@ -73,8 +74,7 @@ test "de los Santos ties with Santos" {
     Candidate { surname: "Santos", given_names: "Eva" },
   ]
 
-  ballot =
-    Ballot(Alphabet("RWQOJMVAHBSGZXNTCIEKUPDYFL"), candidates, surname_letters, plain_letters)
+  ballot = Ballot(Alphabet(draw), candidates, surname_letters, plain_letters)
   expect ballot.entries.map(entry => entry.index + 1) == [1, 3, 2]
   expect ballot.ties().map(tie => (tie.above.index + 1, tie.below.index + 1)) == [(1, 3)]
   expect ballot.ties()[0].decision is :given_names(_)

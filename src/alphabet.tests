@@ -1,4 +1,4 @@
-const draw = "RWQOJMVAHBSGZXNTCIEKUPDYFL"
+import /tests/draw { draw }
 
 test "a letter's rank is its place in the draw" {
   alphabet = Alphabet(draw)

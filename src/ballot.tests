@@ -1,6 +1,5 @@
 import ./comparison { Position }
-
-const draw = "RWQOJMVAHBSGZXNTCIEKUPDYFL"
+import /tests/draw { draw }
 
 fn as_written(name: Str) -> Text { name }
 

@@ -1,4 +1,4 @@
-const draw = "RWQOJMVAHBSGZXNTCIEKUPDYFL"
+import /tests/draw { draw }
 
 // Expects the first name to come first, and returns the part and the letter that decided it.
 fn decided_at(first: Str, second: Str) -> (Int, Int) {

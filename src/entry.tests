@@ -1,5 +1,6 @@
 import ./alphabet { Alphabet, AlphabetError }
 import ./ballot { Ballot }
+import /tests/draw { draw }
 
 fn as_written(name: Str) -> Text { name }
 
@@ -16,7 +17,7 @@ fn third_entry<E>(
   given_lookup: readonly fn(Str) -> Text fails E,
 ) -> Entry fails AlphabetError | NameError | E {
   candidates = [Candidate { surname: "Ruiz" }, Candidate { surname: "Ward" }, candidate]
-  ballot = Ballot(Alphabet("RWQOJMVAHBSGZXNTCIEKUPDYFL"), candidates, surname_lookup, given_lookup)
+  ballot = Ballot(Alphabet(draw), candidates, surname_lookup, given_lookup)
   ballot.entries.first_where(entry => entry.index == 2) else panic("everyone is on the ballot")
 }
 

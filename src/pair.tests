@@ -1,5 +1,6 @@
 import ./ballot { Ballot }
 import ./entry { Candidate }
+import /tests/draw { draw }
 
 // Explains the order of two candidates, who are each written as "Surname" or "Surname, Given".
 fn explanation(one: Str, other: Str) -> Text {
@@ -8,7 +9,7 @@ fn explanation(one: Str, other: Str) -> Text {
     Candidate { surname, given_names: given_names else "" }
   })
 
-  ballot = Ballot(Alphabet("RWQOJMVAHBSGZXNTCIEKUPDYFL"), candidates, name => name, name => name)
+  ballot = Ballot(Alphabet(draw), candidates, name => name, name => name)
   "{ballot.pairs()[0]}"
 }
 
@@ -71,7 +72,7 @@ test "a sentence names people as they were entered, and compares what the lookup
   ]
 
   ballot = Ballot(
-    Alphabet("RWQOJMVAHBSGZXNTCIEKUPDYFL"),
+    Alphabet(draw),
     candidates,
     name => name.trim_prefix("de la "),
     name => name.replace(". ", "-").replace("é", "e").replace("á", "a"),

@@ -3,8 +3,7 @@
 
 import ballotorder { Alphabet, Ballot, Candidate, NameError }
 import random
-
-const draw = "RWQOJMVAHBSGZXNTCIEKUPDYFL"
+import /tests/draw { draw }
 
 // Returns the nth name of four letters in the draw's order.
 fn nth_name(n: Int) -> Text {

@@ -3,8 +3,8 @@
 
 import ballotorder { Alphabet, Ballot, Candidate, Contest }
 import random
+import /tests/draw { draw }
 
-const draw = "RWQOJMVAHBSGZXNTCIEKUPDYFL"
 const candidate_count = 200
 const precinct_count = 30_000
 

@@ -3,6 +3,7 @@
 
 import ballotorder { Alphabet, Ballot, Candidate, Decision, Entry, Pair, Position }
 import text_search
+import ./draw { draw }
 
 fn without_accents(name: Str) -> Text { text_search.fold(name) }
 
@@ -17,7 +18,7 @@ pub fn ballot_of(names: [Str]) -> Ballot {
     }
   })
 
-  Ballot(Alphabet("RWQOJMVAHBSGZXNTCIEKUPDYFL"), candidates, without_accents, without_accents)
+  Ballot(Alphabet(draw), candidates, without_accents, without_accents)
 }
 
 pub fn four_candidates() -> Ballot { ballot_of(["Bo Lee", "Al Ward", "Eva Martel", "Ana Martín"]) }

@@ -3,8 +3,7 @@
 
 import ballotorder { Alphabet, Ballot, Candidate, Key, NameError }
 import system { FakeLog }
-
-const draw = "RWQOJMVAHBSGZXNTCIEKUPDYFL"
+import ./draw { draw }
 
 with Log = FakeLog.new()
 

@@ -2,8 +2,7 @@
 
 import ballotorder { Alphabet, Ballot, Candidate, Contest }
 import text_search
-
-const draw = "RWQOJMVAHBSGZXNTCIEKUPDYFL"
+import ./draw { draw }
 
 // This is the lookup in README.md. It drops a mark that changes the direction of text.
 fn letters(name: Str) -> Text { text_search.fold(name).replace(" ", "") }

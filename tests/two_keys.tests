@@ -2,6 +2,7 @@
 
 import ballotorder { Alphabet, Ballot, Candidate, Key, NameError, TwoKeys }
 import system { FakeLog }
+import ./draw { draw }
 import ./helpers { numbers }
 
 with Log = FakeLog.new()
@@ -16,12 +17,7 @@ fn next_answer(answers: [Str]) -> Text {
 // The two lookups give these answers in turn, whatever they're asked.
 fn ballot_with(candidates: [Candidate], answers: [Str]) -> Ballot {
   Log.lines.clear()
-  Ballot(
-    Alphabet("RWQOJMVAHBSGZXNTCIEKUPDYFL"),
-    candidates,
-    _ => next_answer(answers),
-    _ => next_answer(answers),
-  )
+  Ballot(Alphabet(draw), candidates, _ => next_answer(answers), _ => next_answer(answers))
 }
 
 fn refusal(candidates: [Candidate], answers: [Str]) -> Text? {
