@@ -1,17 +1,6 @@
 import ./comparison { Position }
 import /tests/draw { draw }
-
-fn as_written(name: Str) -> Text { name }
-
-// Each name is written as "Surname" or "Surname, Given".
-fn ballot_of(names: [Str]) -> Ballot {
-  candidates = names.map(name => {
-    (surname, given_names) = name.cut_text(", ")
-    Candidate { surname, given_names: given_names else "" }
-  })
-
-  Ballot(Alphabet(draw), candidates, as_written, as_written)
-}
+import /tests/helpers { NotListed, as_written, ballot_of }
 
 fn order_of(names: [Str]) -> List<Int> { ballot_of(names).entries.map(entry => entry.index) }
 
@@ -22,19 +11,17 @@ test "surnames follow the drawn alphabet" {
 }
 
 test "given names count only when the surnames tie" {
-  expect order_of(["Lee, Ann", "Lee, Rob", "Leek, Rob", "Ruiz, Lou", "Lee"]) == [3, 4, 1, 0, 2]
+  expect order_of(["Ann Lee", "Rob Lee", "Rob Leek", "Lou Ruiz", "Lee"]) == [3, 4, 1, 0, 2]
 }
 
 test "candidates with the same names are all kept, in the order that they were entered" {
-  expect order_of(["Lee, Ann", "LEE, ANN", "Ruiz", "Lee, Ann"]) == [2, 0, 1, 3]
+  expect order_of(["Ann Lee", "ANN LEE", "Ruiz", "Ann Lee"]) == [2, 0, 1, 3]
 }
 
 test "a ballot may have one candidate or none" {
   expect order_of(["Lee"]) == [0]
   expect order_of([]).is_empty()
 }
-
-data NotListed { name: Text }
 
 test "a lookup may be a table, which fails for a name that it lacks" {
   spellings = Map<Text, Text>.of_pairs([("de la Cruz", "CRUZ"), ("Ñúñez", "NUNEZ")])
@@ -61,7 +48,7 @@ test "a lookup may be a table, which fails for a name that it lacks" {
 }
 
 test "the first name that can't be used is reported" {
-  expect ballot_of(["Lee", "Ruiz, Ana María", "O'Neil"]) fails NameError {
+  expect ballot_of(["Lee", "Ana María Ruiz", "O'Neil"]) fails NameError {
     index: 1,
     field: :given_names,
     ..,
@@ -80,7 +67,7 @@ test "each pair of neighbors has the position that decided it" {
 }
 
 test "every tie is reported, whether or not given names settle it" {
-  ballot = ballot_of(["Lee, Ann", "Ruiz, Ann", "Lee, Amy", "LEE, ANN", "Ward", "Ward"])
+  ballot = ballot_of(["Ann Lee", "Ann Ruiz", "Amy Lee", "ANN LEE", "Ward", "Ward"])
   expect ballot.ties().map(pair => (pair.above.index, pair.below.index, pair.decision)) == [
     (4, 5, :unresolved),
     (2, 0, :given_names(Position { part: 1, letter: 2 })),

@@ -1,14 +1,11 @@
 import ./alphabet { Alphabet, AlphabetError }
 import ./ballot { Ballot }
 import /tests/draw { draw }
-
-fn as_written(name: Str) -> Text { name }
+import /tests/helpers { NotListed, as_written }
 
 fn without_particle(name: Str) -> Text { name.trim_prefix("Al").trim() }
 
-data NotListed {}
-
-fn never_listed(_name: Str) -> Text { fail NotListed {} }
+fn never_listed(name: Str) -> Text { fail NotListed { name } }
 
 // Enters this candidate after two others, and returns their entry.
 fn third_entry<E>(
@@ -38,8 +35,8 @@ test "blank given names aren't looked up" {
 
 test "a lookup's own failure reaches the caller" {
   candidate = Candidate { surname: "Lee", given_names: "Ann" }
-  expect third_entry(candidate, never_listed, as_written) fails NotListed {}
-  expect third_entry(candidate, as_written, never_listed) fails NotListed {}
+  expect third_entry(candidate, never_listed, as_written) fails NotListed { name: "Ruiz" }
+  expect third_entry(candidate, as_written, never_listed) fails NotListed { name: "Ann" }
 }
 
 fn refusal(surname: Str, given_names: Str) -> Text {

@@ -1,20 +1,12 @@
 import ./ballot { Ballot }
 import ./entry { Candidate }
 import /tests/draw { draw }
+import /tests/helpers { as_written, ballot_of, person }
 
-// Explains the order of two candidates, who are each written as "Surname" or "Surname, Given".
-fn explanation(one: Str, other: Str) -> Text {
-  candidates = [one, other].map(name => {
-    (surname, given_names) = name.cut_text(", ")
-    Candidate { surname, given_names: given_names else "" }
-  })
-
-  ballot = Ballot(Alphabet(draw), candidates, name => name, name => name)
-  "{ballot.pairs()[0]}"
-}
+fn explanation(one: Str, other: Str) -> Text { "{ballot_of([one, other]).pairs()[0]}" }
 
 test "an explanation names the letters that decided" {
-  expect explanation("Martel, Eva", "Martin, Ana")
+  expect explanation("Eva Martel", "Ana Martin")
     == "Ana Martin is above Eva Martel: MARTIN and MARTEL first differ at letter 5, "
       + "where I was drawn before E."
 }
@@ -42,24 +34,25 @@ test "a hyphenated name that runs out in its last part has ended" {
 }
 
 test "an explanation of a tie says whether given names settled it" {
-  expect explanation("Lee, Ann", "Lee, Amy")
+  expect explanation("Ann Lee", "Amy Lee")
     == "Amy Lee is above Ann Lee: their surnames tie as LEE, and the given names AMY and ANN "
       + "first differ at letter 2, where M was drawn before N."
-  expect explanation("Lee, Rob", "Lee")
+  expect explanation("Rob Lee", "Lee")
     == "Lee is above Rob Lee: their surnames tie as LEE, and the first has no given names."
-  expect explanation("Lee, Ann", "LEE, ANN")
+  expect explanation("Ann Lee", "ANN LEE")
     == "Ann Lee is above ANN LEE: their surnames tie as LEE, and given names don't settle it, "
       + "so they're in the order they were entered."
 }
 
 test "hyphenated given names are explained as surnames are" {
-  expect explanation("Lee, Ann", "Lee, Mary-Jo")
+  expect explanation("Ann Lee", "Mary-Jo Lee")
     == "Mary-Jo Lee is above Ann Lee: their surnames tie as LEE, and the given names MARY-JO and "
       + "ANN first differ at letter 1 of part 1, where M was drawn before A."
 }
 
 test "given names that are only white space are read out as none" {
-  expect explanation("Lee, Rob", "Lee, " + each(" ", "\t", "\u{a0}"))
+  candidates = [person("Rob", "Lee"), person(each(" ", "\t", "\u{a0}"), "Lee")]
+  expect "{Ballot(Alphabet(draw), candidates, as_written, as_written).pairs()[0]}"
     == "Lee is above Rob Lee: their surnames tie as LEE, and the first has no given names."
 }
 

@@ -1,21 +1,33 @@
-// What the tests of lots, rotation and withdrawal share. They number the candidates from 1, as an
-// office does.
+// What the tests share. As in an office, a candidate's number counts from 1. The package takes and
+// gives indexes, which count from 0, so `candidate`, `lot_of` and `numbers` convert.
 
 import ballotorder { Alphabet, Ballot, Candidate, Decision, Entry, Pair, Position }
-import text_search
+import unicode
 import ./draw { draw }
 
-fn without_accents(name: Str) -> Text { text_search.fold(name) }
+// A lookup that changes nothing.
+pub fn as_written(name: Str) -> Text { name }
 
-// Each name is written as "Given Surname" or "Surname".
+// A lookup that just drops accents. Case and everything else are left for the package to handle.
+pub fn without_accents(name: Str) -> Text {
+  var letters = ""
+  for character in unicode.nfd(name).chars {
+    if character is not '\u{300}'..='\u{36f}' { letters.push_char(character) }
+  }
+
+  letters
+}
+
+// How a test's own lookup fails.
+pub data NotListed { name: Text }
+
+pub fn person(given_names: Str, surname: Str) -> Candidate { Candidate { surname, given_names } }
+
+// Each name is written as it's printed: "Given Names Surname", or just "Surname".
 pub fn ballot_of(names: [Str]) -> Ballot {
   candidates = names.map(name => {
-    (first, rest) = name.cut(' ')
-    if rest is some(surname) {
-      Candidate { surname, given_names: first }
-    } else {
-      Candidate { surname: first }
-    }
+    (start, last_word) = name.cut_last(' ')
+    if last_word is some(surname) { person(start, surname) } else { person("", name) }
   })
 
   Ballot(Alphabet(draw), candidates, without_accents, without_accents)

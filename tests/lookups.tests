@@ -4,10 +4,9 @@
 import ballotorder { Alphabet, Ballot, Candidate, Key, NameError }
 import system { FakeLog }
 import ./draw { draw }
+import ./helpers { NotListed }
 
 with Log = FakeLog.new()
-
-data NotListed { name: Text }
 
 fn logged_lookup(field: Str, name: Str) -> Text {
   Log.line("{field} {name}")
@@ -15,7 +14,7 @@ fn logged_lookup(field: Str, name: Str) -> Text {
   name
 }
 
-fn ballot_of(candidates: [Candidate]) -> Ballot {
+fn logged_ballot(candidates: [Candidate]) -> Ballot {
   Ballot(
     Alphabet(draw),
     candidates,
@@ -44,7 +43,7 @@ test "each name is looked up once, in the order entered, and never again" (
     if given is some(name) { expected.push("given {name.text}") }
   }
 
-  ballot = ballot_of(candidates)
+  ballot = logged_ballot(candidates)
   _ = "{ballot.pairs()} {ballot.ties()}"
   expect calls() == expected
 }
@@ -55,7 +54,7 @@ test "a lookup that fails isn't asked again, and nor is any later name" {
     Candidate { surname: "Ruiz" },
   ]
 
-  expect ballot_of(candidates) fails NotListed { name: "Unlisted" }
+  expect logged_ballot(candidates) fails NotListed { name: "Unlisted" }
   expect calls() == ["surname Lee", "given Unlisted"]
 }
 
@@ -65,7 +64,7 @@ test "a refusal quotes the answer that it already has, and stops there" {
     Candidate { surname: "Unlisted" },
   ]
 
-  expect ballot_of(candidates) fails NameError { index: 0, spelling: "O'Neil", .. }
+  expect logged_ballot(candidates) fails NameError { index: 0, spelling: "O'Neil", .. }
   expect calls() == ["surname O'Neil"]
 }
 

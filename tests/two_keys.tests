@@ -3,7 +3,7 @@
 import ballotorder { Alphabet, Ballot, Candidate, Key, NameError, TwoKeys }
 import system { FakeLog }
 import ./draw { draw }
-import ./helpers { numbers }
+import ./helpers { numbers, person }
 
 with Log = FakeLog.new()
 
@@ -24,8 +24,6 @@ fn refusal(candidates: [Candidate], answers: [Str]) -> Text? {
   _ = ballot_with(candidates, answers) catch problem { return "{problem}" }
   none
 }
-
-fn person(given_names: Str, surname: Str) -> Candidate { Candidate { surname, given_names } }
 
 fn two_ann_lees() -> List<Candidate> {
   [person("Ann", "Lee"), person("Al", "Ward"), person("Ann", "Lee")]
