@@ -1,7 +1,7 @@
 // What the tests share. As in an office, a candidate's number counts from 1. The package takes and
-// gives indexes, which count from 0, so `candidate`, `lot_of` and `numbers` convert.
+// gives indexes, which count from 0, so `index_of`, `lot_of` and `numbers` convert.
 
-import ballotorder { Alphabet, Ballot, Candidate, Decision, Entry, Pair, Position }
+import ballotorder { Alphabet, Ballot, Candidate, Contest, Decision, Entry, Pair, Position }
 import unicode
 import ./draw { draw }
 
@@ -43,12 +43,37 @@ pub fn two_groups() -> Ballot { ballot_of(["Ann Lee", "Al Ward", "Ann Lee", "Al 
 
 pub fn numbers(entries: [Entry]) -> List<Int> { entries.map(entry => entry.index + 1) }
 
-pub fn candidate(number: Int) -> Int { number - 1 }
+pub fn index_of(number: Int) -> Int { number - 1 }
 
-pub fn lot_of(drawn: [Int]) -> List<Int> { drawn.map(number => number - 1) }
+pub fn lot_of(drawn: [Int]) -> List<Int> { drawn.map(index_of) }
 
 pub fn decisions(pairs: [Pair]) -> List<Decision> { pairs.map(pair => pair.decision) }
 
 pub fn surname_at(letter: Int) -> Decision { :surname(Position { part: 1, letter }) }
 
 pub fn given_names_at(letter: Int) -> Decision { :given_names(Position { part: 1, letter }) }
+
+// Returns the message for a lot, and expects a refusal to leave the ballot as it was. The lot has
+// indexes, as it does for `settle`.
+pub fn lot_refusal(ballot: Ballot, lot: [Int]) -> Text {
+  var tried = copy ballot
+  tried.settle(lot) catch problem {
+    expect tried == ballot
+    return "{problem}"
+  }
+
+  "accepted"
+}
+
+pub fn rotation_refusal(ballot: Ballot, districts: [Int]) -> Text {
+  _ = Contest(ballot, districts) catch problem { return "{problem}" }
+  "accepted"
+}
+
+pub fn surnames_in(contest: Contest, district: Int) -> Text {
+  contest.ballot(district).entries().map(entry => entry.candidate.surname).join(", ")
+}
+
+pub fn first_places(contest: Contest) -> List<Text> {
+  contest.first_places().map(first => "{first.entry.candidate.surname} {first.districts}")
+}

@@ -1,8 +1,8 @@
 // Settling full ties by lot.
 
-import ballotorder { Ballot }
 import ./helpers {
-  ballot_of, decisions, given_names_at, lot_of, numbers, surname_at, three_ann_lees, two_groups,
+  ballot_of, decisions, given_names_at, lot_of, lot_refusal, numbers, surname_at, three_ann_lees,
+  two_groups,
 }
 
 test "a group has everyone whose names both tie, and nobody who only shares the surname" {
@@ -55,30 +55,19 @@ test "a lot that moves nobody still settles its group, and no other" {
   expect ballot != two_groups()
 }
 
-// Returns the message for a lot, and expects a refusal to leave the ballot as it was.
-fn refusal(ballot: Ballot, lot: [Int]) -> Text {
-  var tried = copy ballot
-  tried.settle(lot) catch problem {
-    expect tried == ballot
-    return "{problem}"
-  }
-
-  "accepted"
-}
-
 test "a lot needs each member of one group once, and nobody else" {
   ballot = three_ann_lees()
-  expect refusal(ballot, lot_of([5, 1])) == "the lot is missing candidate 3"
-  expect refusal(ballot, lot_of([5, 1, 1, 3])) == "the lot repeats candidate 1"
-  expect refusal(ballot, lot_of([5, 1, 3, 4]))
+  expect lot_refusal(ballot, lot_of([5, 1])) == "the lot is missing candidate 3"
+  expect lot_refusal(ballot, lot_of([5, 1, 1, 3])) == "the lot repeats candidate 1"
+  expect lot_refusal(ballot, lot_of([5, 1, 3, 4]))
     == "the lot has candidate 4, who doesn't belong to the group of its first candidate"
-  expect refusal(ballot, lot_of([5, 1, 3, 9]))
+  expect lot_refusal(ballot, lot_of([5, 1, 3, 9]))
     == "the lot has candidate 9, but there's no such candidate"
-  expect refusal(ballot, lot_of([2]))
+  expect lot_refusal(ballot, lot_of([2]))
     == "the lot has candidate 2, whose names don't both tie with anyone's"
-  expect refusal(ballot, lot_of([4, 5, 1, 3]))
+  expect lot_refusal(ballot, lot_of([4, 5, 1, 3]))
     == "the lot has candidate 4, whose names don't both tie with anyone's"
-  expect refusal(ballot, []) == "the lot has no candidates"
+  expect lot_refusal(ballot, []) == "the lot has no candidates"
 }
 
 test "one lot can't settle two groups" {
@@ -89,15 +78,16 @@ test "one lot can't settle two groups" {
 test "a second lot is refused, even if it's the same as the first" {
   var ballot = three_ann_lees()
   ballot.settle(lot_of([5, 1, 3]))
-  expect refusal(ballot, lot_of([1, 3, 5]))
+  expect lot_refusal(ballot, lot_of([1, 3, 5]))
     == "the group of candidate 1 has already been settled by a lot"
-  expect refusal(ballot, lot_of([5, 1, 3]))
+  expect lot_refusal(ballot, lot_of([5, 1, 3]))
     == "the group of candidate 5 has already been settled by a lot"
 }
 
 test "a number that's far outside the list is refused like any other" {
-  expect refusal(ballot_of([]), [0]) == "the lot has candidate 1, but there's no such candidate"
-  expect refusal(two_groups(), [0, -1]) == "the lot has candidate 0, but there's no such candidate"
-  expect refusal(two_groups(), [Int.max_value()])
+  expect lot_refusal(ballot_of([]), [0]) == "the lot has candidate 1, but there's no such candidate"
+  expect lot_refusal(two_groups(), [0, -1])
+    == "the lot has candidate 0, but there's no such candidate"
+  expect lot_refusal(two_groups(), [Int.max_value()])
     == "the lot has candidate 9223372036854775808, but there's no such candidate"
 }

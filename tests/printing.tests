@@ -3,11 +3,12 @@
 import ballotorder { Alphabet, Ballot, Candidate, Contest }
 import text_search
 import ./draw { draw }
+import ./helpers { rotation_refusal }
 
 // This is the lookup in README.md. It drops a mark that changes the direction of text.
 fn letters(name: Str) -> Text { text_search.fold(name).replace(" ", "") }
 
-fn refusal(candidate: Candidate, lookup: readonly fn(Str) -> Text) -> Text {
+fn name_refusal(candidate: Candidate, lookup: readonly fn(Str) -> Text) -> Text {
   _ = Ballot(Alphabet(draw), [candidate], lookup, lookup) catch problem { return "{problem}" }
   "accepted"
 }
@@ -23,7 +24,7 @@ test "a mark in a name can't make the rest of a sentence read backward" {
 }
 
 test "a carriage return left by a file can't overwrite the refusal that reports it" {
-  expect refusal(Candidate { surname: "Lee\r" }, letters)
+  expect name_refusal(Candidate { surname: "Lee\r" }, letters)
     == `the lookup spells the surname "Lee\u{d}" of candidate 1 as "lee\u{d}", `
       + "but U+000D isn't a hyphen or a letter from A to Z"
 }
@@ -41,11 +42,11 @@ fn printed_with(name: Str) -> List<Text> {
     printed.push(sentence([candidate, other]))
     printed.push(sentence([other, candidate]))
     printed.append(lot_and_rotation_sentences(candidate))
-    printed.push(rotation_refusal(candidate))
-    printed.push(refusal(candidate, looked_up => if looked_up == name { "" } else { "A" }))
+    printed.push(rotation_refusal(with_namesake(candidate), [1]))
+    printed.push(name_refusal(candidate, looked_up => if looked_up == name { "" } else { "A" }))
   }
 
-  printed.push(refusal(other, _ => "{name}?"))
+  printed.push(name_refusal(other, _ => "{name}?"))
   printed
 }
 
@@ -55,12 +56,6 @@ fn sentence(candidates: [Candidate]) -> Text {
 
 fn with_namesake(candidate: Candidate) -> Ballot {
   Ballot(Alphabet(draw), [candidate, candidate], _ => "A", _ => "A")
-}
-
-fn rotation_refusal(candidate: Candidate) -> Text {
-  ballot = with_namesake(candidate)
-  _ = Contest(ballot, [1]) catch problem { return "{problem}" }
-  "accepted"
 }
 
 fn lot_and_rotation_sentences(candidate: Candidate) -> List<Text> {

@@ -1,51 +1,42 @@
 // Rotating a ballot over a contest's districts.
 
-import ballotorder { Ballot, Contest, Decision, Rotation, UnknownDistrict }
+import ballotorder { Contest, Decision, Rotation, UnknownDistrict }
 import ./helpers {
-  ballot_of, decisions, four_candidates, given_names_at, lot_of, numbers, surname_at,
-  three_ann_lees, two_groups,
-}
-
-fn surnames(contest: Contest, district: Int) -> Text {
-  contest.ballot(district).entries().map(entry => entry.candidate.surname).join(", ")
+  ballot_of, decisions, first_places, four_candidates, given_names_at, lot_of, numbers,
+  rotation_refusal, surname_at, surnames_in, three_ann_lees, two_groups,
 }
 
 test "each higher district moves the top name to the bottom, whatever the gaps" {
   contest = Contest(four_candidates(), [19, 12, 14])
   expect contest.districts == [12, 14, 19]
-  expect surnames(contest, 12) == "Ward, Martín, Martel, Lee"
-  expect surnames(contest, 14) == "Martín, Martel, Lee, Ward"
-  expect surnames(contest, 19) == "Martel, Lee, Ward, Martín"
+  expect surnames_in(contest, 12) == "Ward, Martín, Martel, Lee"
+  expect surnames_in(contest, 14) == "Martín, Martel, Lee, Ward"
+  expect surnames_in(contest, 19) == "Martel, Lee, Ward, Martín"
 }
 
 test "a full turn brings back the drawn order" {
   contest = Contest(four_candidates(), [1, 2, 3, 4, 5, 6])
   expect contest.ballot(5).entries() == four_candidates().entries
-  expect surnames(contest, 6) == "Martín, Martel, Lee, Ward"
+  expect surnames_in(contest, 6) == "Martín, Martel, Lee, Ward"
 }
 
 test "a contest may have one candidate or none" {
   districts = [1, 2, 3, 4, 5, 6]
   district = each(1..7)
-  expect surnames(Contest(ballot_of(["Al Ward"]), districts), district) == "Ward"
+  expect surnames_in(Contest(ballot_of(["Al Ward"]), districts), district) == "Ward"
   expect Contest(ballot_of([]), districts).ballot(district).entries().is_empty()
-}
-
-fn refusal(ballot: Ballot, districts: [Int]) -> Text {
-  _ = Contest(ballot, districts) catch problem { return "{problem}" }
-  "accepted"
 }
 
 test "bad districts are refused, even before an unsettled group" {
   ballot = each(four_candidates(), two_groups())
-  expect refusal(ballot, [3, 7, 3]) == "district 3 is repeated"
-  expect refusal(ballot, [2, 0]) == "district 0 has a number below 1"
-  expect refusal(ballot, []) == "the contest has no districts"
+  expect rotation_refusal(ballot, [3, 7, 3]) == "district 3 is repeated"
+  expect rotation_refusal(ballot, [2, 0]) == "district 0 has a number below 1"
+  expect rotation_refusal(ballot, []) == "the contest has no districts"
 }
 
 test "of several bad districts, the lowest is named" {
-  expect refusal(four_candidates(), [7, 7, 3, 3]) == "district 3 is repeated"
-  expect refusal(four_candidates(), [3, 3, 0, -4]) == "district -4 has a number below 1"
+  expect rotation_refusal(four_candidates(), [7, 7, 3, 3]) == "district 3 is repeated"
+  expect rotation_refusal(four_candidates(), [3, 3, 0, -4]) == "district -4 has a number below 1"
 }
 
 test "a district outside the contest is refused" {
@@ -57,7 +48,7 @@ test "a district outside the contest is refused" {
 
 test "a ballot isn't rotated until its group is settled" {
   var ballot = three_ann_lees()
-  expect refusal(ballot, [1, 2, 3])
+  expect rotation_refusal(ballot, [1, 2, 3])
     == "a lot is still needed for Ann Lee (candidate 1), Ann Lée (candidate 3), "
       + "Ann Lee (candidate 5)"
 
@@ -67,11 +58,11 @@ test "a ballot isn't rotated until its group is settled" {
 
 test "the topmost group that's still unsettled is named" {
   var ballot = two_groups()
-  expect refusal(ballot, [1, 2])
+  expect rotation_refusal(ballot, [1, 2])
     == "a lot is still needed for Al Ward (candidate 2), Al Ward (candidate 4)"
 
   ballot.settle(lot_of([2, 4]))
-  expect refusal(ballot, [1, 2])
+  expect rotation_refusal(ballot, [1, 2])
     == "a lot is still needed for Ann Lee (candidate 1), Ann Lee (candidate 3)"
 
   ballot.settle(lot_of([3, 1]))
@@ -131,21 +122,15 @@ test "namesakes whom a rotation swaps aren't said to be in their lot's order" {
   expect decisions(contest.ties()) == [:lot]
 }
 
-fn first_places(ballot: Ballot, districts: [Int]) -> List<Text> {
-  Contest(ballot, districts)
-    .first_places()
-    .map(first => "{first.entry.candidate.surname} {first.districts}")
-}
-
 test "each candidate has the districts where they're first, even if there are none" {
-  expect first_places(four_candidates(), [19, 12, 14])
+  expect first_places(Contest(four_candidates(), [19, 12, 14]))
     == ["Ward [12]", "Martín [14]", "Martel [19]", "Lee []"]
 }
 
 test "with more districts than candidates, the top goes round again" {
   districts = [1, 2, 3, 4, 5, 6]
-  expect first_places(four_candidates(), districts)
+  expect first_places(Contest(four_candidates(), districts))
     == ["Ward [1, 5]", "Martín [2, 6]", "Martel [3]", "Lee [4]"]
-  expect first_places(ballot_of(["Al Ward"]), districts) == ["Ward [1, 2, 3, 4, 5, 6]"]
-  expect first_places(ballot_of([]), districts).is_empty()
+  expect first_places(Contest(ballot_of(["Al Ward"]), districts)) == ["Ward [1, 2, 3, 4, 5, 6]"]
+  expect first_places(Contest(ballot_of([]), districts)).is_empty()
 }

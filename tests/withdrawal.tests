@@ -2,15 +2,15 @@
 
 import ballotorder { Ballot, Contest }
 import ./helpers {
-  ballot_of, candidate, decisions, four_candidates, given_names_at, lot_of, numbers, surname_at,
-  three_ann_lees,
+  ballot_of, decisions, first_places, four_candidates, given_names_at, index_of, lot_of,
+  lot_refusal, numbers, surname_at, surnames_in, three_ann_lees,
 }
 
 test "a withdrawn candidate comes off the ballot, and the new neighbors are explained" {
   var ballot = four_candidates()
   expect numbers(ballot.entries) == [2, 4, 3, 1] and ballot.withdrawn.is_empty()
 
-  ballot.withdraw(candidate(3))
+  ballot.withdraw(index_of(3))
   expect numbers(ballot.entries) == [2, 4, 1]
   expect "{ballot.pairs()[1]}"
     == "Ana Martín is above Bo Lee: MARTIN and LEE first differ at letter 1, "
@@ -21,18 +21,18 @@ test "a withdrawn candidate comes off the ballot, and the new neighbors are expl
 
 test "a withdrawal gives back the entry that it took off" {
   var ballot = four_candidates()
-  ward = ballot.withdraw(candidate(2))
+  ward = ballot.withdraw(index_of(2))
   expect "{ward.candidate}" == "Al Ward" and numbers([ward]) == [2]
 
   var contest = Contest(ballot, [19, 12, 14])
-  lee = contest.withdraw(candidate(1))
+  lee = contest.withdraw(index_of(1))
   expect "{lee.candidate}" == "Bo Lee" and numbers([lee]) == [1]
-  expect contest.withdraw(candidate(1)) fails :already_withdrawn(0)
+  expect contest.withdraw(index_of(1)) fails :already_withdrawn(0)
   expect contest.withdrawn() == [lee, ward]
 }
 
 // Returns the message for a withdrawal, and expects a refusal to leave the ballot as it was.
-fn refusal(ballot: Ballot, index: Int) -> Text {
+fn withdrawal_refusal(ballot: Ballot, index: Int) -> Text {
   var tried = copy ballot
   tried.withdraw(index) catch problem {
     expect tried == ballot
@@ -44,26 +44,26 @@ fn refusal(ballot: Ballot, index: Int) -> Text {
 
 test "only someone who's on the ballot can withdraw" {
   var ballot = four_candidates()
-  ballot.withdraw(candidate(3))
-  expect refusal(ballot, candidate(3)) == "candidate 3 has already withdrawn"
-  expect refusal(ballot, candidate(5)) == "candidate 5 isn't in the candidate list"
+  ballot.withdraw(index_of(3))
+  expect withdrawal_refusal(ballot, index_of(3)) == "candidate 3 has already withdrawn"
+  expect withdrawal_refusal(ballot, index_of(5)) == "candidate 5 isn't in the candidate list"
   expect numbers(ballot.entries) == [2, 4, 1]
 
-  ballot.withdraw(candidate(4))
+  ballot.withdraw(index_of(4))
   expect numbers(ballot.entries) == [2, 1]
 }
 
 test "a number that's far outside the list is refused like any other" {
-  expect refusal(ballot_of([]), 0) == "candidate 1 isn't in the candidate list"
-  expect refusal(four_candidates(), -1) == "candidate 0 isn't in the candidate list"
-  expect refusal(four_candidates(), Int.max_value())
+  expect withdrawal_refusal(ballot_of([]), 0) == "candidate 1 isn't in the candidate list"
+  expect withdrawal_refusal(four_candidates(), -1) == "candidate 0 isn't in the candidate list"
+  expect withdrawal_refusal(four_candidates(), Int.max_value())
     == "candidate 9223372036854775808 isn't in the candidate list"
 }
 
 test "the rest of a settled group stay in the order drawn, still decided by lot" {
   var ballot = three_ann_lees()
   ballot.settle(lot_of([5, 1, 3]))
-  ballot.withdraw(candidate(1))
+  ballot.withdraw(index_of(1))
   expect numbers(ballot.entries) == [2, 5, 3, 4]
   expect decisions(ballot.pairs()) == [surname_at(1), :lot, given_names_at(1)]
   expect "{ballot.pairs()[1]}"
@@ -75,44 +75,35 @@ test "the rest of a settled group stay in the order drawn, still decided by lot"
 
 test "an unsettled group's lot is for those who remain" {
   var ballot = three_ann_lees()
-  ballot.withdraw(candidate(3))
+  ballot.withdraw(index_of(3))
   expect ballot.unsettled_groups().map(numbers) == [[1, 5]]
-  expect lot_refusal(ballot, [5, 1, 3]) == "the lot has candidate 3, who has withdrawn"
+  expect lot_refusal(ballot, lot_of([5, 1, 3])) == "the lot has candidate 3, who has withdrawn"
 
   ballot.settle(lot_of([5, 1]))
   expect numbers(ballot.entries) == [2, 5, 1, 4]
 }
 
-// The same for a lot, whose candidates are numbered from 1.
-fn lot_refusal(ballot: Ballot, drawn: [Int]) -> Text {
-  var tried = copy ballot
-  tried.settle(lot_of(drawn)) catch problem {
-    expect tried == ballot
-    return "{problem}"
-  }
-
-  "accepted"
-}
-
 test "a lot's first withdrawn candidate is named, whatever else is wrong with it" {
   var ballot = three_ann_lees()
-  ballot.withdraw(candidate(2))
-  ballot.withdraw(candidate(3))
-  expect lot_refusal(ballot, [3]) == "the lot has candidate 3, who has withdrawn"
-  expect lot_refusal(ballot, [4, 9, 4, 3, 2]) == "the lot has candidate 3, who has withdrawn"
+  ballot.withdraw(index_of(2))
+  ballot.withdraw(index_of(3))
+  expect lot_refusal(ballot, lot_of([3])) == "the lot has candidate 3, who has withdrawn"
+  expect lot_refusal(ballot, lot_of([4, 9, 4, 3, 2]))
+    == "the lot has candidate 3, who has withdrawn"
 }
 
 test "a lot's other refusals keep the candidates' numbers" {
   var ballot = three_ann_lees()
-  ballot.withdraw(candidate(2))
-  expect lot_refusal(ballot, [3, 1]) == "the lot is missing candidate 5"
-  expect lot_refusal(ballot, [5, 6]) == "the lot has candidate 6, but there's no such candidate"
+  ballot.withdraw(index_of(2))
+  expect lot_refusal(ballot, lot_of([3, 1])) == "the lot is missing candidate 5"
+  expect lot_refusal(ballot, lot_of([5, 6]))
+    == "the lot has candidate 6, but there's no such candidate"
 }
 
 test "someone who's left alone needs no lot, and the withdrawn are listed as they were entered" {
   var ballot = three_ann_lees()
-  ballot.withdraw(candidate(5))
-  ballot.withdraw(candidate(1))
+  ballot.withdraw(index_of(5))
+  ballot.withdraw(index_of(1))
   expect numbers(ballot.entries) == [2, 3, 4]
   expect ballot.unsettled_groups().is_empty()
   expect numbers(Contest(ballot, [7]).ballot(7).entries()) == [2, 3, 4]
@@ -121,18 +112,12 @@ test "someone who's left alone needs no lot, and the withdrawn are listed as the
 }
 
 fn orders(contest: Contest) -> List<Text> {
-  contest.districts.map(district => {
-    contest.ballot(district).entries().map(entry => entry.candidate.surname).join(", ")
-  })
-}
-
-fn first_places(contest: Contest) -> List<Text> {
-  contest.first_places().map(first => "{first.entry.candidate.surname} {first.districts}")
+  contest.districts.map(district => surnames_in(contest, district))
 }
 
 test "a candidate who withdraws from a contest comes off every district's ballot" {
   var contest = Contest(four_candidates(), [19, 12, 14])
-  contest.withdraw(candidate(1))
+  contest.withdraw(index_of(1))
   expect orders(contest) == ["Ward, Martín, Martel", "Martín, Martel, Ward", "Martel, Ward, Martín"]
   expect first_places(contest) == ["Ward [12]", "Martín [14]", "Martel [19]"]
   expect numbers(contest.withdrawn()) == [1]
@@ -141,7 +126,7 @@ test "a candidate who withdraws from a contest comes off every district's ballot
 // If Ward's name were only struck out, Martín would be first in two districts, and Lee in none.
 test "those who remain are rotated afresh, so nobody inherits a withdrawn candidate's places" {
   var contest = Contest(four_candidates(), [19, 12, 14])
-  contest.withdraw(candidate(2))
+  contest.withdraw(index_of(2))
   expect orders(contest) == ["Martín, Martel, Lee", "Martel, Lee, Martín", "Lee, Martín, Martel"]
   expect first_places(contest) == ["Martín [12]", "Martel [14]", "Lee [19]"]
   expect "{contest.ballot(19).pairs()[0]}"
@@ -152,22 +137,22 @@ test "those who remain are rotated afresh, so nobody inherits a withdrawn candid
 test "a contest keeps its lots, and knows who withdrew before it was rotated" {
   var ballot = three_ann_lees()
   ballot.settle(lot_of([5, 1, 3]))
-  ballot.withdraw(candidate(4))
+  ballot.withdraw(index_of(4))
   var contest = Contest(ballot, [1, 2])
-  contest.withdraw(candidate(1))
+  contest.withdraw(index_of(1))
   expect contest.ties().map(tie => numbers([tie.above, tie.below])) == [[5, 3]]
   expect decisions(contest.ties()) == [:lot]
   expect numbers(contest.withdrawn()) == [1, 4]
 
   before = orders(contest)
-  expect contest.withdraw(candidate(4)) fails :already_withdrawn(3)
-  expect contest.withdraw(candidate(6)) fails :no_such_candidate(5)
+  expect contest.withdraw(index_of(4)) fails :already_withdrawn(3)
+  expect contest.withdraw(index_of(6)) fails :no_such_candidate(5)
   expect orders(contest) == before and numbers(contest.withdrawn()) == [1, 4]
 }
 
 test "the last candidate may withdraw, which leaves every ballot empty" {
   var contest = Contest(ballot_of(["Al Ward"]), [1, 2])
-  contest.withdraw(candidate(1))
+  contest.withdraw(index_of(1))
   district = contest.ballot(each(1, 2))
   expect district.entries().is_empty() and district.pairs().is_empty()
   expect contest.first_places().is_empty()
@@ -177,14 +162,14 @@ test "a withdrawal from a contest doesn't reach a ballot that the caller already
   ballot = four_candidates()
   var contest = Contest(ballot, [19, 12, 14])
   held = contest.ballot(14)
-  contest.withdraw(candidate(2))
+  contest.withdraw(index_of(2))
   expect numbers(ballot.entries) == [2, 4, 3, 1] and numbers(held.entries()) == [4, 3, 1, 2]
   expect numbers(contest.ballot(14).entries()) == [3, 1, 4]
 }
 
 test "rotating a contest's own drawn order changes the districts, and keeps its withdrawals" {
   var contest = Contest(four_candidates(), [19, 12, 14])
-  contest.withdraw(candidate(2))
+  contest.withdraw(index_of(2))
   corrected = Contest(contest.drawn, [12, 14, 20])
   expect corrected.districts == [12, 14, 20]
   expect orders(corrected) == ["Martín, Martel, Lee", "Martel, Lee, Martín", "Lee, Martín, Martel"]
@@ -194,9 +179,9 @@ test "rotating a contest's own drawn order changes the districts, and keeps its 
 test "a ballot and a contest that was made from it don't share withdrawals" {
   var ballot = four_candidates()
   var contest = Contest(ballot, [19, 12, 14])
-  contest.withdraw(candidate(2))
+  contest.withdraw(index_of(2))
   expect first_places(Contest(ballot, [12, 14, 20]))[0] == "Ward [12]"
 
-  ballot.withdraw(candidate(1))
+  ballot.withdraw(index_of(1))
   expect numbers(contest.ballot(12).entries()) == [4, 3, 1]
 }
