@@ -41,6 +41,18 @@ pub fn three_ann_lees() -> Ballot {
 
 pub fn two_groups() -> Ballot { ballot_of(["Ann Lee", "Al Ward", "Ann Lee", "Al Ward"]) }
 
+// For generated lists. With so few names, most lists have several groups.
+pub table FullName | text: Str {
+  ann_lee          | "Ann Lee"
+  accented         | "Ann Lée"
+  bo_lee           | "Bo Lee"
+  lee              | "Lee"
+  ann_ward         | "Ann Ward"
+}
+
+// The models search the whole list for each candidate at each step, so long lists are too slow.
+pub type FewNames = List<FullName> where it.size <= 24
+
 pub fn numbers(entries: [Entry]) -> List<Int> { entries.map(entry => entry.index + 1) }
 
 pub fn index_of(number: Int) -> Int { number - 1 }
