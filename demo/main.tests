@@ -1,5 +1,7 @@
+import ballotorder { NameError }
 import system { FakeLog, FakeStdout }
 import /tests/draw { draw }
+import /tests/helpers { numbers, person }
 
 test "the demo prints the ballot, its reasons and its ties" {
   var stdout = FakeStdout.new()
@@ -78,6 +80,22 @@ test "de los Santos ties with Santos" {
   expect ballot.entries.map(entry => entry.index + 1) == [1, 3, 2]
   expect ballot.ties().map(tie => (tie.above.index + 1, tie.below.index + 1)) == [(1, 3)]
   expect ballot.ties()[0].decision is :given_names(_)
+}
+
+test "a particle after a hyphen stays in the key" {
+  candidates = [person("Eva", "de la Cruz-de León"), person("Ana", "Cruz"), person("Al", "Cruzado")]
+  ballot = Ballot(Alphabet(draw), candidates, surname_letters, plain_letters)
+  expect numbers(ballot.entries) == [2, 1, 3] and ballot.ties().is_empty()
+  expect "{ballot.entries[1].surname_key}" == "CRUZ-DELEON"
+}
+
+test "a surname that has no letters after its particle is refused" {
+  expect Ballot(
+    Alphabet(draw),
+    [person("", "de .")],
+    surname_letters,
+    plain_letters,
+  ) fails NameError { problem: :no_letters, .. }
 }
 
 // Each word as it's typed, its letters, and whether it has an accent.

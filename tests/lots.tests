@@ -1,8 +1,10 @@
 // Settling full ties by lot.
 
+import ballotorder { Alphabet, Ballot }
+import ./draw { draw }
 import ./helpers {
-  ballot_of, decisions, given_names_at, lot_of, lot_refusal, numbers, surname_at, three_ann_lees,
-  two_groups,
+  ballot_of, decisions, given_names_at, lot_of, lot_refusal, numbers, person, surname_at,
+  three_ann_lees, two_groups, without_accents,
 }
 
 test "a group has everyone whose names both tie, and nobody who only shares the surname" {
@@ -18,6 +20,13 @@ test "groups are listed from the top down" {
 test "candidates with no given names can form a group, next to another with their surname" {
   ballot = ballot_of(["Ann Lee", "Lee", "Ann Lee", "Lee"])
   expect ballot.unsettled_groups().map(numbers) == [[2, 4], [1, 3]]
+}
+
+test "given names that are empty and that are only a space put two candidates in one group" {
+  candidates = [person("Al", "Ward"), person("", "Ward"), person(" ", "Ward")]
+  ballot = Ballot(Alphabet(draw), candidates, without_accents, without_accents)
+  expect numbers(ballot.entries) == [2, 3, 1]
+  expect ballot.unsettled_groups().map(numbers) == [[2, 3]]
 }
 
 test "a ballot without a full tie has no groups" {
@@ -70,6 +79,16 @@ test "a lot needs each member of one group once, and nobody else" {
   expect lot_refusal(ballot, []) == "the lot has no candidates"
 }
 
+test "a lot with several faults is refused for the one that's tested first" {
+  ballot = three_ann_lees()
+  expect lot_refusal(ballot, lot_of([5, 5, 4, 9]))
+    == "the lot has candidate 9, but there's no such candidate"
+  expect lot_refusal(ballot, lot_of([5, 5, 4])) == "the lot repeats candidate 5"
+  expect lot_refusal(ballot, lot_of([5, 4, 5]))
+    == "the lot has candidate 4, who doesn't belong to the group of its first candidate"
+  expect lot_refusal(ballot, lot_of([5])) == "the lot is missing candidate 1"
+}
+
 test "one lot can't settle two groups" {
   var ballot = two_groups()
   expect ballot.settle([1, 3, 0, 2]) fails :not_in_group(0)
@@ -82,6 +101,13 @@ test "a second lot is refused, even if it's the same as the first" {
     == "the group of candidate 1 has already been settled by a lot"
   expect lot_refusal(ballot, lot_of([5, 1, 3]))
     == "the group of candidate 5 has already been settled by a lot"
+}
+
+test "a second lot that's incomplete is refused for the topmost who is missing" {
+  var ballot = three_ann_lees()
+  ballot.settle(lot_of([5, 1, 3]))
+  expect lot_refusal(ballot, lot_of([1, 3])) == "the lot is missing candidate 5"
+  expect lot_refusal(ballot, lot_of([1])) == "the lot is missing candidate 5"
 }
 
 test "a number that's far outside the list is refused like any other" {

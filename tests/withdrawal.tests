@@ -1,6 +1,6 @@
 // Withdrawing a candidate.
 
-import ballotorder { Ballot, Contest }
+import ballotorder { Ballot, Contest, Rotation }
 import ./helpers {
   ballot_of, decisions, first_places, four_candidates, given_names_at, index_of, lot_of,
   lot_refusal, numbers, surname_at, surnames_in, three_ann_lees,
@@ -111,6 +111,15 @@ test "someone who's left alone needs no lot, and the withdrawn are listed as the
   expect ballot.settle(lot_of([3])) fails :in_no_group(2)
 }
 
+test "a lot for the last of a settled group isn't refused as a second lot" {
+  var ballot = three_ann_lees()
+  ballot.settle(lot_of([5, 1, 3]))
+  ballot.withdraw(index_of(5))
+  ballot.withdraw(index_of(1))
+  expect lot_refusal(ballot, lot_of([3]))
+    == "the lot has candidate 3, whose names don't both tie with anyone's"
+}
+
 fn orders(contest: Contest) -> List<Text> {
   contest.districts.map(district => surnames_in(contest, district))
 }
@@ -174,6 +183,24 @@ test "rotating a contest's own drawn order changes the districts, and keeps its 
   expect corrected.districts == [12, 14, 20]
   expect orders(corrected) == ["Martín, Martel, Lee", "Martel, Lee, Martín", "Lee, Martín, Martel"]
   expect corrected.withdrawn().map(entry => "{entry.candidate}") == ["Al Ward"]
+}
+
+test "rotating a contest's own drawn order after a withdrawal needs no new lot" {
+  var ballot = ballot_of(["Ann Lee", "Al Ward", "Ann Lee"])
+  ballot.settle(lot_of([3, 1]))
+  var contest = Contest(ballot, [1, 2])
+  contest.withdraw(index_of(2))
+
+  corrected = Contest(contest.drawn, [5, 9, 7])
+  for district in [5, 9] {
+    expect numbers(corrected.ballot(district).entries()) == [3, 1]
+    expect decisions(corrected.ballot(district).pairs()) == [:lot]
+  }
+
+  expect numbers(corrected.ballot(7).entries()) == [1, 3]
+  expect decisions(corrected.ballot(7).pairs()) == [:rotation(Rotation { district: 7, moved: 1 })]
+  expect numbers(corrected.first_places().map(first => first.entry)) == [3, 1]
+  expect corrected.first_places().map(first => first.districts) == [[5, 9], [7]]
 }
 
 test "a ballot and a contest that was made from it don't share withdrawals" {
