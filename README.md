@@ -299,7 +299,7 @@ The package doesn't panic, unless a lookup does or memory runs out.
 What's said above of a new ballot and of a `NameError` is proved for lookups that always give the
 same answer, or always fail, for the same name (proved.stet). Those are never refused for a second
 key. Even for other lookups, it's proved that everyone is on the ballot once, that the same text has
-the same key, and that nothing panics (test/importer.sh). The rest is proved for any keys, wherever
+the same key, and that nothing panics (tests/importer/any_lookup.stet). The rest is proved for any keys, wherever
 they came from.
 
 No proof can say whether a lookup follows your local rules, what's in a `NameError` that a lookup
