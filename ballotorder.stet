@@ -23,6 +23,7 @@ import ./src/contest
 import ./src/district
 import ./src/entry
 import ./src/key
+import ./src/lookups
 import ./src/lot
 import ./src/pair
 
@@ -46,8 +47,8 @@ pub type Rotation = pair.Rotation
 // Why an alphabet, a name, a lot, a rotation or a withdrawal is refused.
 pub type AlphabetError = alphabet.AlphabetError
 pub type Miscount = alphabet.Miscount
-pub type NameError = entry.NameError
-pub type Field = entry.Field
+pub type NameError = lookups.NameError
+pub type Field = lookups.Field
 pub type KeyError = key.KeyError
 pub type TwoKeys = key.TwoKeys
 pub type LotError = lot.LotError

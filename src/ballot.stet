@@ -4,7 +4,8 @@ part groups, withdrawal
 
 import ./alphabet { Alphabet }
 import ./comparison { key_is_before, keys_are_totally_ordered, precedes }
-import ./entry { Candidate, Entry, Keys, NameError, can_collate, named }
+import ./entry { Candidate, Entry, named }
+import ./lookups { NameError, has_looked_up_keys, has_usable_names }
 import ./lot { LotError, has_member, in_order_drawn, is_repeated }
 import ./name_list { NameList }
 import ./pair { Pair }
@@ -58,7 +59,9 @@ pub fn Ballot.new<E>(
   surname_lookup: readonly fn(Str) -> Text fails E,
   given_lookup: readonly fn(Str) -> Text fails E,
 ) -> Ballot fails NameError | E {
-  claim if every candidate in candidates { can_collate(candidate, surname_lookup, given_lookup) } {
+  claim if every candidate in candidates {
+    has_usable_names(candidate, surname_lookup, given_lookup)
+  } {
     succeeds
   }
 
@@ -73,7 +76,7 @@ pub fn Ballot.new<E>(
   claim if succeeds {
     every entry in result.entries {
       candidates.get(entry.index) == entry.candidate
-        and keys_of(entry).are_those_of(entry.candidate, surname_lookup, given_lookup)
+        and has_looked_up_keys(entry, surname_lookup, given_lookup)
     }
   }
 
@@ -81,7 +84,9 @@ pub fn Ballot.new<E>(
   claim if fails NameError(error) {
     error.index < candidates.size
       and error.is_true_of(candidates[error.index], surname_lookup, given_lookup)
-      and every i in 0..error.index { can_collate(candidates[i], surname_lookup, given_lookup) }
+      and every i in 0..error.index {
+        has_usable_names(candidates[i], surname_lookup, given_lookup)
+      }
   }
 
   var surnames = NameList(:surname), given = NameList(:given_names)
@@ -89,11 +94,13 @@ pub fn Ballot.new<E>(
     // Each list has a name for every candidate so far, with the key that its own lookup gives.
     invariant surnames.names.size == index and given.names.size == index
     invariant surnames.field == :surname and given.field == :given_names
-    invariant every i in 0..index { can_collate(candidates[i], surname_lookup, given_lookup) }
+    invariant every i in 0..index {
+      has_usable_names(candidates[i], surname_lookup, given_lookup)
+    }
+
     invariant every i in 0..index {
       entry = entry_at(surnames, given, i)
-      entry.candidate == candidates[i]
-        and keys_of(entry).are_those_of(candidates[i], surname_lookup, given_lookup)
+      entry.candidate == candidates[i] and has_looked_up_keys(entry, surname_lookup, given_lookup)
     }
 
     surnames.add(candidate.surname, surname_lookup(candidate.surname))
@@ -190,10 +197,6 @@ pub spec fn belongs_above(alphabet: Alphabet, a: Entry, b: Entry) -> Bool {
 // Once a group is settled, its lot takes the place of the order of entry.
 pub spec fn may_stand_above(alphabet: Alphabet, is_settled: Bool, a: Entry, b: Entry) -> Bool {
   belongs_above(alphabet, a, b) or have_same_keys(a, b) and is_settled
-}
-
-spec fn keys_of(entry: Entry) -> Keys {
-  Keys { surname: entry.surname_key, given: entry.given_key }
 }
 
 spec fn have_same_keys(a: Entry, b: Entry) -> Bool {

@@ -1,7 +1,7 @@
 // The candidates' surnames, or their given names, with one key for each text.
 
-import ./entry { Field, NameError, to_key }
 import ./key { Key, TwoKeys, is_well_formed }
+import ./lookups { Field, NameError }
 
 pub data KeyedName { text: Text, key: Key }
 
@@ -79,6 +79,20 @@ fn NameList.push(edit self, name: Str, spelling: Str, take key: Key) fails NameE
   }
 
   @names.push(KeyedName { text: name, key })
+}
+
+fn to_key(index: Size, field: Field, name: Str, spelling: Str) -> Key fails NameError {
+  claim succeeds == is_well_formed(spelling.char_list())
+  claim if succeeds { result.spells(spelling.char_list()) }
+  claim if fails error {
+    error.index == index
+      and error.field == field
+      and error.name == name
+      and error.spelling == spelling
+      and error.problem.is_true_of(spelling.char_list())
+  }
+
+  Key(spelling) catch problem { fail NameError { index, field, name, spelling, problem } }
 }
 
 spec fn is_first_with(names: [KeyedName], text: Str, index: Int) -> Bool {
