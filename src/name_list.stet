@@ -17,11 +17,18 @@ pub type NameList {
     @first_indexes.get(name.text) is some(first) and @names.get(first) == name
   }
 
+  // Blank given names have the empty key.
+  claim every name in @names {
+    if @field == :given_names and name.text.is_blank() { name.key.parts.is_empty() }
+  }
+
 pub fn NameList.new(field: Field) -> NameList { NameList { field } }
 
 // Adds the next candidate's name, with what its lookup returned. That's refused if it isn't a key,
 // or if the same text has had another.
 pub fn NameList.add(edit self, name: Str, spelling: Str) fails NameError {
+  require @field == :surname or not name.is_blank()
+
   spec before = old @names
   spec characters = spelling.char_list()
 
@@ -52,24 +59,8 @@ pub fn NameList.add(edit self, name: Str, spelling: Str) fails NameError {
       }
   }
 
-  @push(name, spelling, to_key(@names.size, @field, name, spelling))
-}
-
-// Adds given names that are blank, and so aren't looked up.
-pub fn NameList.add_blank(edit self, name: Str) fails NameError {
-  claim succeeds == every earlier in old @names {
-    if earlier.text == name { earlier.key.parts.is_empty() }
-  }
-
-  claim if succeeds { @names.size == (old @names).size + 1 }
-
-  @push(name, "", Key.empty())
-}
-
-fn NameList.push(edit self, name: Str, spelling: Str, take key: Key) fails NameError {
-  claim if succeeds { @names.size == (old @names).size + 1 }
-
   index = @names.size
+  key = to_key(index, @field, name, spelling)
   first_index = @first_indexes.get_or_insert(name, index)
 
   // Nobody can tell which of two keys is right, and keeping both would hide a tie.
@@ -79,6 +70,21 @@ fn NameList.push(edit self, name: Str, spelling: Str, take key: Key) fails NameE
   }
 
   @names.push(KeyedName { text: name, key })
+}
+
+// Adds given names that are blank. They're never looked up, so they can't get a second key.
+pub fn NameList.add_blank(edit self, name: Str) {
+  require @field == :given_names and name.is_blank()
+
+  spec before = old @names
+
+  claim @names.size == (old @names).size + 1
+  claim @names[..before.size] == before
+    and @names[before.size].text == name
+    and @names[before.size].key.parts.is_empty()
+
+  _ = @first_indexes.get_or_insert(name, @names.size)
+  @names.push(KeyedName { text: name, key: Key.empty() })
 }
 
 fn to_key(index: Size, field: Field, name: Str, spelling: Str) -> Key fails NameError {
