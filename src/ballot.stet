@@ -4,10 +4,11 @@ part groups, withdrawal
 
 import ./alphabet { Alphabet }
 import ./comparison { key_is_before, keys_are_totally_ordered, precedes }
-import ./entry { Candidate, Entry, named }
+import ./entry { Candidate, Entry, has_index }
 import ./lookups { NameError, has_looked_up_keys, has_usable_names }
-import ./lot { LotError, has_member, in_order_drawn, is_repeated }
+import ./lot { LotError, in_order_drawn, is_repeated }
 import ./name_list { NameList }
+import ./numbering { number_of }
 import ./pair { Pair }
 
 pub type Ballot {
@@ -37,8 +38,8 @@ pub type Ballot {
 
   // Each index of the candidate list is on the ballot or among the withdrawn, and only once.
   claim @entries.all_distinct(entry => entry.index)
-  claim every entry in @entries { entry.index < @entries.size + @withdrawn.size }
-  claim every entry in @withdrawn { entry.index < @entries.size + @withdrawn.size }
+  claim every entry in @entries { @was_entered(entry.index) }
+  claim every entry in @withdrawn { @was_entered(entry.index) }
   claim every gone in @withdrawn {
     every entry in @entries { entry.index != gone.index }
   }
@@ -139,6 +140,9 @@ pub fn Ballot.ties(self) -> List<Pair> {
   @pairs().filter(pair => pair.decision is not :surname(_))
 }
 
+// Returns the size of the caller's list. The claims say `was_entered`, and don't rely on this.
+fn Ballot.count_entered(self) -> Int { @entries.size + @withdrawn.size }
+
 // This builds the entries itself, so that it needs no `proved require`. Every program that imports
 // the package would have to prove one for its own lookups, and couldn't if they had effects.
 fn arrange(alphabet: Alphabet, surnames: NameList, given: NameList) -> Ballot {
@@ -197,6 +201,11 @@ pub spec fn belongs_above(alphabet: Alphabet, a: Entry, b: Entry) -> Bool {
 // Once a group is settled, its lot takes the place of the order of entry.
 pub spec fn may_stand_above(alphabet: Alphabet, is_settled: Bool, a: Entry, b: Entry) -> Bool {
   belongs_above(alphabet, a, b) or have_same_keys(a, b) and is_settled
+}
+
+// Whether the caller's list had this index, whether or not that candidate has since withdrawn.
+spec fn Ballot.was_entered(self, index: Int) -> Bool {
+  0 <= index < @entries.size + @withdrawn.size
 }
 
 spec fn have_same_keys(a: Entry, b: Entry) -> Bool {

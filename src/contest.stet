@@ -2,8 +2,7 @@
 
 import ./ballot { Ballot, WithdrawalError }
 import ./district { DistrictBallot }
-import ./entry { Entry }
-import ./lot { has_member }
+import ./entry { Entry, has_index }
 import ./pair { Pair }
 
 // The districts are in rising order. Their ballots are made on request, and share the drawn order.
@@ -115,7 +114,7 @@ pub fn Contest.ballot(self, district: Int) -> DistrictBallot fails UnknownDistri
 pub fn Contest.withdraw(edit self, index: Int) -> ignorable Entry fails WithdrawalError {
   spec before = old self
 
-  claim succeeds == has_member(before.drawn.entries, index)
+  claim succeeds == has_index(before.drawn.entries, index)
   claim if fails problem {
     identical(self, before) and problem.is_true_of(before.drawn.value, index)
   }

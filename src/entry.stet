@@ -2,6 +2,7 @@
 
 import error
 import ./key { Key }
+import ./numbering { number_of }
 
 pub data Candidate { surname: Text, given_names: Text = "" }
 
@@ -19,11 +20,13 @@ internal fn escaped(name: Str) -> Text { error.printable(name, Int.max_value()) 
 pub data Entry { index: Size, candidate: Candidate, surname_key: Key, given_key: Key }
 
 // Names a candidate so that they can be told from a namesake.
-internal fn Entry.numbered_name(self) -> Text { "{@candidate} (candidate {@index + 1})" }
-
-// Names a candidate in a refusal. The sum is widened because a caller may give any index at all.
-internal fn named(index: Int) -> Text { "candidate {i128(index) + 1}" }
+internal fn Entry.numbered_name(self) -> Text { "{@candidate} (candidate {number_of(@index)})" }
 
 internal fn Entry.ties_fully_with(self, other: Entry) -> Bool {
   @surname_key == other.surname_key and @given_key == other.given_key
+}
+
+// Whether one of the entries is that of the candidate who has this index.
+pub spec fn has_index(entries: [Entry], index: Int) -> Bool {
+  any entry in entries { entry.index == index }
 }

@@ -46,7 +46,7 @@ pub fn Ballot.settle(edit self, lot: [Int]) fails LotError {
   }
 
   claim if fails problem { identical(self, before) and before.bears_out(problem, lot) }
-  claim if any index in lot { has_member(before.withdrawn, index) } { fails :withdrawn(_) }
+  claim if any index in lot { has_index(before.withdrawn, index) } { fails :withdrawn(_) }
   claim @alphabet == before.alphabet and is_permutation(@entries, before.entries)
   claim @withdrawn == before.withdrawn
   claim if succeeds {
@@ -68,8 +68,7 @@ pub fn Ballot.settle(edit self, lot: [Int]) fails LotError {
 
   first = lot.first() else fail :empty
   if lot.first_where(index => @has_withdrawn(index)) is some(index) { fail :withdrawn(index) }
-  entered = @entries.size + @withdrawn.size
-  if lot.first_where(index => not (0 <= index < entered)) is some(index) {
+  if lot.first_where(index => not (0 <= index < @count_entered())) is some(index) {
     fail :no_such_candidate(index)
   }
 
@@ -145,7 +144,7 @@ spec fn Ballot.heads_unsettled_group(self, place: Int) -> Bool {
 // else.
 spec fn Ballot.is_lot_for(self, place: Int, lot: [Int]) -> Bool {
   lot.all_distinct(index => index)
-    and (every index in lot { has_member(@entries, index) })
+    and (every index in lot { has_index(@entries, index) })
     and every i, entry in @entries { lot.has(entry.index) == @tie_at(i, place) }
 }
 
@@ -154,9 +153,9 @@ spec fn Ballot.bears_out(self, problem: LotError, lot: [Int]) -> Bool {
   first = lot.first() else return problem is :empty
   match problem {
     :empty => false
-    :withdrawn(index) => lot.has(index) and has_member(@withdrawn, index)
+    :withdrawn(index) => lot.has(index) and has_index(@withdrawn, index)
     :no_such_candidate(index) =>
-      lot.has(index) and not has_member(@entries, index) and not has_member(@withdrawn, index)
+      lot.has(index) and not has_index(@entries, index) and not has_index(@withdrawn, index)
     :in_no_group(index) => index == first
       and any place, entry in @entries { entry.index == index and not @is_in_group(place) }
     :not_in_group(index) => lot.has(index) and not @are_namesakes(index, first)

@@ -1,6 +1,7 @@
 // A name's collation letters, split into parts at its hyphens.
 
 import ./alphabet { Letter, describe, to_letter }
+import ./numbering { number_of }
 
 pub type Key { pub readonly parts: List<List<Letter>> }
   claim every part in @parts { part.size > 0 }
@@ -24,7 +25,7 @@ KeyError is Shown {
       :not_a_letter(found) => "{describe(found)} isn't a hyphen or a letter from A to Z"
       :stray_hyphen => "a hyphen needs a letter on each side"
       :two_keys(TwoKeys { first_index, first_key, key }) =>
-        "the same text got the key {first_key} for candidate {first_index + 1}, not {key}"
+        "the same text got the key {first_key} for candidate {number_of(first_index)}, not {key}"
     }
   }
 }

@@ -3,6 +3,7 @@
 
 import ./entry { Candidate, Entry, escaped }
 import ./key { KeyError, is_well_formed }
+import ./numbering { number_of }
 
 pub table Field | label: Str {
   surname       | "surname"
@@ -14,8 +15,8 @@ pub data NameError { index: Size, field: Field, name: Text, spelling: Text, prob
 
 NameError is Shown {
   fn text(self) -> Text {
-    "the lookup spells the {@field.label} \"{escaped(@name)}\" of candidate {@index + 1} "
-      + "as \"{escaped(@spelling)}\", but {@problem}"
+    "the lookup spells the {@field.label} \"{escaped(@name)}\" "
+      + "of candidate {number_of(@index)} as \"{escaped(@spelling)}\", but {@problem}"
   }
 }
 

@@ -1,6 +1,7 @@
 // The result of drawing lots among candidates whose names both tie.
 
-import ./entry { Entry, named }
+import ./entry { Entry, has_index }
+import ./numbering { number_of }
 
 // Each case but the first has a candidate's index, which counts from 0.
 pub type LotError =
@@ -17,14 +18,17 @@ LotError is Shown {
   fn text(self) -> Text {
     match self {
       :empty => "the lot has no candidates"
-      :withdrawn(index) => "the lot has {named(index)}, who has withdrawn"
-      :no_such_candidate(index) => "the lot has {named(index)}, but there's no such candidate"
-      :in_no_group(index) => "the lot has {named(index)}, whose names don't both tie with anyone's"
-      :not_in_group(index) =>
-        "the lot has {named(index)}, who doesn't belong to the group of its first candidate"
-      :repeated(index) => "the lot repeats {named(index)}"
-      :missing(index) => "the lot is missing {named(index)}"
-      :already_settled(index) => "the group of {named(index)} has already been settled by a lot"
+      :withdrawn(index) => "the lot has candidate {number_of(index)}, who has withdrawn"
+      :no_such_candidate(index) =>
+        "the lot has candidate {number_of(index)}, but there's no such candidate"
+      :in_no_group(index) =>
+        "the lot has candidate {number_of(index)}, whose names don't both tie with anyone's"
+      :not_in_group(index) => "the lot has candidate {number_of(index)}, "
+        + "who doesn't belong to the group of its first candidate"
+      :repeated(index) => "the lot repeats candidate {number_of(index)}"
+      :missing(index) => "the lot is missing candidate {number_of(index)}"
+      :already_settled(index) =>
+        "the group of candidate {number_of(index)} has already been settled by a lot"
     }
   }
 }
@@ -42,8 +46,8 @@ pub fn in_order_drawn(group: [Entry], lot: [Int]) -> List<Entry> fails LotError 
   claim if fails problem {
     match problem {
       :repeated(index) => is_repeated(lot, index)
-      :not_in_group(index) => lot.has(index) and not has_member(group, index)
-      :missing(index) => has_member(group, index) and if is_distinct { not lot.has(index) }
+      :not_in_group(index) => lot.has(index) and not has_index(group, index)
+      :missing(index) => has_index(group, index) and if is_distinct { not lot.has(index) }
       else => false
     }
   }
@@ -52,7 +56,7 @@ pub fn in_order_drawn(group: [Entry], lot: [Int]) -> List<Entry> fails LotError 
   for done, index in lot {
     invariant is_permutation(drawn + left, group)
     invariant drawn.size == done and every i, member in drawn { member.index == lot[i] }
-    invariant every i in 0..done { has_member(group, lot[i]) }
+    invariant every i in 0..done { has_index(group, lot[i]) }
     invariant if is_distinct {
       every member in left {
         every i in 0..done { lot[i] != member.index }
@@ -71,10 +75,6 @@ pub fn in_order_drawn(group: [Entry], lot: [Int]) -> List<Entry> fails LotError 
   drawn
 }
 
-pub spec fn has_member(group: [Entry], index: Int) -> Bool {
-  any member in group { member.index == index }
-}
-
 pub spec fn is_repeated(lot: [Int], index: Int) -> Bool {
   any j in 0..lot.size {
     any i in 0..j { lot[i] == index and lot[j] == index }
@@ -84,5 +84,5 @@ pub spec fn is_repeated(lot: [Int], index: Int) -> Bool {
 pub spec fn has_each_member_once(lot: [Int], group: [Entry]) -> Bool {
   lot.all_distinct(index => index)
     and (every member in group { lot.has(member.index) })
-    and every index in lot { has_member(group, index) }
+    and every index in lot { has_index(group, index) }
 }

@@ -8,8 +8,8 @@ pub type WithdrawalError = no_such_candidate(Int) | already_withdrawn(Int)
 WithdrawalError is Shown {
   fn text(self) -> Text {
     match self {
-      :no_such_candidate(index) => "{named(index)} isn't in the candidate list"
-      :already_withdrawn(index) => "{named(index)} has already withdrawn"
+      :no_such_candidate(index) => "candidate {number_of(index)} isn't in the candidate list"
+      :already_withdrawn(index) => "candidate {number_of(index)} has already withdrawn"
     }
   }
 }
@@ -20,7 +20,7 @@ WithdrawalError is Shown {
 pub fn Ballot.withdraw(edit self, index: Int) -> ignorable Entry fails WithdrawalError {
   spec before = old self
 
-  claim succeeds == has_member(before.entries, index)
+  claim succeeds == has_index(before.entries, index)
   claim if fails problem {
     identical(self, before) and problem.is_true_of(before, index)
   }
@@ -52,18 +52,17 @@ pub spec fn Ballot.follows_withdrawal(self, before: Ballot, index: Int) -> Bool 
 
 pub spec fn WithdrawalError.is_true_of(self, ballot: Ballot, index: Int) -> Bool {
   match self {
-    :no_such_candidate(named_index) =>
-      named_index == index and not (0 <= index < ballot.entries.size + ballot.withdrawn.size)
-    :already_withdrawn(named_index) => named_index == index and has_member(ballot.withdrawn, index)
+    :no_such_candidate(named_index) => named_index == index and not ballot.was_entered(index)
+    :already_withdrawn(named_index) => named_index == index and has_index(ballot.withdrawn, index)
   }
 }
 
-// Each number in the candidate list belongs to someone who's on the ballot or has withdrawn.
+// Each index of the candidate list belongs to someone who's on the ballot or has withdrawn.
 pub proof fn everyone_is_accounted_for(ballot: Ballot, index: Int) {
   spec everyone = ballot.entries + ballot.withdrawn
 
-  claim (0 <= index < everyone.size)
-    == (has_member(ballot.entries, index) or has_member(ballot.withdrawn, index))
+  claim ballot.was_entered(index)
+    == (has_index(ballot.entries, index) or has_index(ballot.withdrawn, index))
 
   pigeonhole_in_range(everyone, entry => entry.index, 0, everyone.size)
 }
@@ -72,7 +71,7 @@ pub proof fn everyone_is_accounted_for(ballot: Ballot, index: Int) {
 pub proof fn withdrawal_harms_nobody(before: Ballot, after: Ballot, index: Int) {
   require after.follows_withdrawal(before, index)
 
-  claim not has_member(after.entries, index) and has_member(after.withdrawn, index)
+  claim not has_index(after.entries, index) and has_index(after.withdrawn, index)
   claim after.entries == before.entries.filter(entry => entry.index != index)
 }
 
