@@ -4,7 +4,7 @@ part groups, withdrawal
 
 import ./alphabet { Alphabet }
 import ./comparison { key_is_before, keys_are_totally_ordered, precedes }
-import ./entry { Candidate, Entry, has_index }
+import ./entry { Candidate, Entry, are_namesakes, has_index }
 import ./lookups { NameError, has_looked_up_keys, has_usable_names }
 import ./lot { LotError, in_order_drawn, is_repeated }
 import ./name_list { NameList }
@@ -27,13 +27,13 @@ pub type Ballot {
   // A group is settled as a whole.
   claim every j in 0..@entries.size {
     every i in 0..j {
-      if have_same_keys(@entries[i], @entries[j]) { @is_settled[i] == @is_settled[j] }
+      if are_namesakes(@entries[i], @entries[j]) { @is_settled[i] == @is_settled[j] }
     }
   }
 
   // No tie is hidden: names that were entered with the same text have the same key.
   claim every a in @entries {
-    every b in @entries { tie_if_entered_alike(a, b) }
+    every b in @entries { same_text_has_same_key(a, b) }
   }
 
   // Each index of the candidate list is on the ballot or among the withdrawn, and only once.
@@ -195,12 +195,12 @@ pub spec fn belongs_above(alphabet: Alphabet, a: Entry, b: Entry) -> Bool {
 
   key_is_before(alphabet, a.surname_key, b.surname_key)
     or a.surname_key == b.surname_key and key_is_before(alphabet, a.given_key, b.given_key)
-    or a.surname_key == b.surname_key and a.given_key == b.given_key and a.index < b.index
+    or are_namesakes(a, b) and a.index < b.index
 }
 
 // Once a group is settled, its lot takes the place of the order of entry.
 pub spec fn may_stand_above(alphabet: Alphabet, is_settled: Bool, a: Entry, b: Entry) -> Bool {
-  belongs_above(alphabet, a, b) or have_same_keys(a, b) and is_settled
+  belongs_above(alphabet, a, b) or are_namesakes(a, b) and is_settled
 }
 
 // Whether the caller's list had this index, whether or not that candidate has since withdrawn.
@@ -208,18 +208,14 @@ spec fn Ballot.was_entered(self, index: Int) -> Bool {
   0 <= index < @entries.size + @withdrawn.size
 }
 
-spec fn have_same_keys(a: Entry, b: Entry) -> Bool {
-  a.surname_key == b.surname_key and a.given_key == b.given_key
-}
-
-spec fn tie_if_entered_alike(a: Entry, b: Entry) -> Bool {
+spec fn same_text_has_same_key(a: Entry, b: Entry) -> Bool {
   opaque
 
   (if a.candidate.surname == b.candidate.surname { a.surname_key == b.surname_key })
     and if a.candidate.given_names == b.candidate.given_names { a.given_key == b.given_key }
 }
 
-// Two people whose names don't tie are in the same order on every ballot that has the same draw,
+// Two people who aren't namesakes are in the same order on every ballot that has the same draw,
 // whoever was entered first and whoever else is running.
 pub proof fn entering_first_gains_nothing(
   one: Ballot,
@@ -231,15 +227,15 @@ pub proof fn entering_first_gains_nothing(
 ) {
   require one.alphabet == other.alphabet
   require a < b < one.entries.size, c < other.entries.size, d < other.entries.size
-  require have_same_keys(one.entries[a], other.entries[c])
-  require have_same_keys(one.entries[b], other.entries[d])
-  require not have_same_keys(one.entries[a], one.entries[b])
+  require are_namesakes(one.entries[a], other.entries[c])
+  require are_namesakes(one.entries[b], other.entries[d])
+  require not are_namesakes(one.entries[a], one.entries[b])
 
   claim c < d
 }
 
 // A tie can't hide behind a third name: everyone between two candidates with the same surname has
-// it too, so they're all linked by pairs that are reported. The same goes for whole names.
+// it too, so they're all linked by pairs that are reported.
 pub proof fn tied_candidates_are_adjacent(ballot: Ballot, a: Size, b: Size, c: Size) {
   require a < b < c < ballot.entries.size
 
@@ -247,8 +243,14 @@ pub proof fn tied_candidates_are_adjacent(ballot: Ballot, a: Size, b: Size, c: S
   claim if entries[a].surname_key == entries[c].surname_key {
     entries[b].surname_key == entries[a].surname_key
   }
+}
 
-  claim if have_same_keys(entries[a], entries[c]) { have_same_keys(entries[a], entries[b]) }
+// Everyone between two namesakes is their namesake too.
+pub proof fn namesakes_are_adjacent(ballot: Ballot, a: Size, b: Size, c: Size) {
+  require a < b < c < ballot.entries.size
+
+  spec entries = ballot.entries
+  claim if are_namesakes(entries[a], entries[c]) { are_namesakes(entries[a], entries[b]) }
 }
 
 // These two lemmas show that belongs_above is an order that a sort can follow.

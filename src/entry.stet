@@ -1,4 +1,8 @@
 // A candidate, and their entry on a ballot.
+//
+// Throughout the package, two candidates *tie* if their surnames have the same key. They're
+// *namesakes* if their given names do too, and a *group* is all those who are each other's
+// namesakes, if there are two or more.
 
 import error
 import ./key { Key }
@@ -22,8 +26,13 @@ pub data Entry { index: Size, candidate: Candidate, surname_key: Key, given_key:
 // Names a candidate so that they can be told from a namesake.
 internal fn Entry.numbered_name(self) -> Text { "{@candidate} (candidate {number_of(@index)})" }
 
-internal fn Entry.ties_fully_with(self, other: Entry) -> Bool {
+internal fn Entry.is_namesake_of(self, other: Entry) -> Bool {
   @surname_key == other.surname_key and @given_key == other.given_key
+}
+
+// The claims' own definition, so that they don't rely on `is_namesake_of`.
+pub spec fn are_namesakes(a: Entry, b: Entry) -> Bool {
+  a.surname_key == b.surname_key and a.given_key == b.given_key
 }
 
 // Whether one of the entries is that of the candidate who has this index.

@@ -1,34 +1,34 @@
-// Groups of candidates whose names both tie, and how a lot settles one.
+// Groups of namesakes, and how a lot settles one.
 
 part of ballot
 
 // Returns the groups that still need a lot, from the top down. A group is all the candidates, two
-// or more, whose surnames and given names both tie.
+// or more, who are namesakes: their surnames have the same key, and so do their given names.
 pub fn Ballot.unsettled_groups(self) -> List<List<Entry>> {
   claim result == range_list(0, @entries.size)
     .filter(place => @heads_unsettled_group(place))
-    .map(place => @tied_with(place))
+    .map(place => @namesakes_of(place))
 
   var groups = List<List<Entry>>()
   for place, entry in @entries {
     invariant groups == range_list(0, place)
       .filter(each => @heads_unsettled_group(each))
-      .map(each => @tied_with(each))
+      .map(each => @namesakes_of(each))
 
-    if place > 0 and @entries[place - 1].ties_fully_with(entry) { continue }
-    prove every i in 0..place - 1 { not have_same_keys(@entries[i], entry) } by {
-      tied_candidates_are_adjacent(self, i, place - 1, place)
+    if place > 0 and @entries[place - 1].is_namesake_of(entry) { continue }
+    prove every i in 0..place - 1 { not are_namesakes(@entries[i], entry) } by {
+      namesakes_are_adjacent(self, i, place - 1, place)
     }
 
-    end = @end_of_tie(place)
+    end = @end_of_namesakes(place)
 
-    // Everyone who ties with this candidate is in place..end, and nobody else is.
+    // This candidate and their namesakes are in place..end, and nobody else is.
     prove @entries == @entries[..place] + @entries[place..end] + @entries[end..]
-    prove @entries[..place].filter(each => have_same_keys(each, entry)) == []
-    prove @entries[place..end].filter(each => have_same_keys(each, entry)) == @entries[place..end]
-    prove @entries[end..].filter(each => have_same_keys(each, entry)) == []
-    prove @entries.filter(each => have_same_keys(each, entry)) == @entries[place..end]
-    prove @tied_with(place) == @entries[place..end]
+    prove @entries[..place].filter(each => are_namesakes(each, entry)) == []
+    prove @entries[place..end].filter(each => are_namesakes(each, entry)) == @entries[place..end]
+    prove @entries[end..].filter(each => are_namesakes(each, entry)) == []
+    prove @entries.filter(each => are_namesakes(each, entry)) == @entries[place..end]
+    prove @namesakes_of(place) == @entries[place..end]
     prove @heads_unsettled_group(place) == (end - place >= 2 and not @is_settled[place])
     if end - place >= 2 and not @is_settled[place] { groups.push(copy @entries[place..end]) }
   }
@@ -59,7 +59,7 @@ pub fn Ballot.settle(edit self, lot: [Int]) fails LotError {
   claim if succeeds {
     every place, entry in before.entries {
       if lot.has(entry.index) {
-        @is_settled[place] and have_same_keys(@entries[place], entry)
+        @is_settled[place] and are_namesakes(@entries[place], entry)
       } else {
         @entries[place] == entry and @is_settled[place] == before.is_settled[place]
       }
@@ -74,9 +74,9 @@ pub fn Ballot.settle(edit self, lot: [Int]) fails LotError {
 
   proof everyone_is_accounted_for(self, first)
   member = @entries.first_where(entry => entry.index == first) else panic("everyone is entered")
-  start = @entries.find_where(entry => entry.ties_fully_with(member)) else panic("they tie")
-  end = @end_of_tie(start)
-  prove every i in 0..@entries.size { @tie_at(i, start) == (start <= i < end) }
+  start = @entries.find_where(entry => entry.is_namesake_of(member)) else panic("they tie")
+  end = @end_of_namesakes(start)
+  prove every i in 0..@entries.size { @are_namesakes_at(i, start) == (start <= i < end) }
   prove @entries[start..end].all_distinct(entry => entry.index)
   if end - start < 2 { fail :in_no_group(first) }
 
@@ -85,14 +85,14 @@ pub fn Ballot.settle(edit self, lot: [Int]) fails LotError {
 
   prove before.is_unsettled(start) and before.is_lot_for(start, lot)
   prove drawn.size == end - start
-  prove every entry in drawn { have_same_keys(entry, @entries[start]) }
+  prove every entry in drawn { are_namesakes(entry, @entries[start]) }
   @entries.replace_range(start, end, drawn)
   @is_settled[start..end].fill(true)
   prove every i, index in lot { @entries[start + i].index == index }
 
   // Each place has the same names as before, so the ballot is still in order.
   prove @entries.size == before.entries.size
-  prove every i, entry in @entries { have_same_keys(entry, before.entries[i]) }
+  prove every i, entry in @entries { are_namesakes(entry, before.entries[i]) }
   prove every j in 0..@entries.size {
     every i in 0..j {
       may_stand_above(@alphabet, @is_settled[j], @entries[i], @entries[j])
@@ -102,34 +102,34 @@ pub fn Ballot.settle(edit self, lot: [Int]) fails LotError {
   }
 }
 
-// Returns the place just below the last candidate who ties fully with the one at this place.
-fn Ballot.end_of_tie(self, place: Size) -> Size {
+// Returns the place just below the candidate at this place and all their namesakes.
+fn Ballot.end_of_namesakes(self, place: Size) -> Size {
   require place < @entries.size
 
   claim place < result <= @entries.size
   claim every i in place..@entries.size {
-    have_same_keys(@entries[i], @entries[place]) == (i < result)
+    are_namesakes(@entries[i], @entries[place]) == (i < result)
   }
 
   for below in place + 1..@entries.size {
-    if not @entries[below].ties_fully_with(@entries[place]) { return below }
+    if not @entries[below].is_namesake_of(@entries[place]) { return below }
   }
 
   @entries.size
 }
 
-// Whether the candidates at these two places have the same surname and the same given names.
-spec fn Ballot.tie_at(self, a: Int, b: Int) -> Bool {
-  0 <= a < @entries.size and 0 <= b < @entries.size and have_same_keys(@entries[a], @entries[b])
+// Whether the candidates at these two places are namesakes.
+spec fn Ballot.are_namesakes_at(self, a: Int, b: Int) -> Bool {
+  0 <= a < @entries.size and 0 <= b < @entries.size and are_namesakes(@entries[a], @entries[b])
 }
 
-// The candidate at this place and all who tie fully with them, from the top down.
-spec fn Ballot.tied_with(self, place: Int) -> List<Entry> {
-  @entries.filter(entry => 0 <= place < @entries.size and have_same_keys(entry, @entries[place]))
+// The candidate at this place and all their namesakes, from the top down.
+spec fn Ballot.namesakes_of(self, place: Int) -> List<Entry> {
+  @entries.filter(entry => 0 <= place < @entries.size and are_namesakes(entry, @entries[place]))
 }
 
 spec fn Ballot.is_in_group(self, place: Int) -> Bool {
-  any other in 0..@entries.size { other != place and @tie_at(other, place) }
+  any other in 0..@entries.size { other != place and @are_namesakes_at(other, place) }
 }
 
 pub spec fn Ballot.is_unsettled(self, place: Int) -> Bool {
@@ -137,15 +137,15 @@ pub spec fn Ballot.is_unsettled(self, place: Int) -> Bool {
 }
 
 spec fn Ballot.heads_unsettled_group(self, place: Int) -> Bool {
-  @is_unsettled(place) and every above in 0..place { not @tie_at(above, place) }
+  @is_unsettled(place) and every above in 0..place { not @are_namesakes_at(above, place) }
 }
 
-// Whether the lot has everyone who ties fully with the candidate at this place once, and nobody
+// Whether the lot has the candidate at this place and each of their namesakes once, and nobody
 // else.
 spec fn Ballot.is_lot_for(self, place: Int, lot: [Int]) -> Bool {
   lot.all_distinct(index => index)
     and (every index in lot { has_index(@entries, index) })
-    and every i, entry in @entries { lot.has(entry.index) == @tie_at(i, place) }
+    and every i, entry in @entries { lot.has(entry.index) == @are_namesakes_at(i, place) }
 }
 
 // Whether a refusal names a fault that's really there. A lot is for its first candidate's group.
@@ -158,16 +158,17 @@ spec fn Ballot.bears_out(self, problem: LotError, lot: [Int]) -> Bool {
       lot.has(index) and not has_index(@entries, index) and not has_index(@withdrawn, index)
     :in_no_group(index) => index == first
       and any place, entry in @entries { entry.index == index and not @is_in_group(place) }
-    :not_in_group(index) => lot.has(index) and not @are_namesakes(index, first)
+    :not_in_group(index) => lot.has(index) and not @are_namesakes_by_index(index, first)
     :repeated(index) => is_repeated(lot, index)
-    :missing(index) => @are_namesakes(index, first) and not lot.has(index)
+    :missing(index) => @are_namesakes_by_index(index, first) and not lot.has(index)
     :already_settled(index) => index == first
       and any place, entry in @entries { entry.index == index and @is_settled[place] }
   }
 }
 
-spec fn Ballot.are_namesakes(self, one: Int, other: Int) -> Bool {
+// Whether the candidates who have these two indexes are on the ballot, and are namesakes.
+spec fn Ballot.are_namesakes_by_index(self, one: Int, other: Int) -> Bool {
   any a in @entries {
-    a.index == one and any b in @entries { b.index == other and have_same_keys(a, b) }
+    a.index == one and any b in @entries { b.index == other and are_namesakes(a, b) }
   }
 }

@@ -1,4 +1,4 @@
-// The result of drawing lots among candidates whose names both tie.
+// The result of drawing lots among namesakes.
 
 import ./entry { Entry, has_index }
 import ./numbering { number_of }

@@ -4,15 +4,15 @@ import ./alphabet { Alphabet }
 import ./ballot { may_stand_above }
 import ./comparison { Position, first_difference, gives_way_at, is_decided_at }
 import ./difference { Difference }
-import ./entry { Entry }
+import ./entry { Entry, are_namesakes }
 import ./key { Key }
 
 pub type Decision =
   | surname(Position)
   | given_names(Position)  // The surnames tie.
-  | unresolved  // Both names tie, and the candidates are still in the order that they were entered.
-  | lot  // Both names tie, and their group has been settled.
-  | rotation(Rotation)  // In a district, the drawn order's last name is just above its first.
+  | unresolved             // They're namesakes, and are still in the order that they were entered.
+  | lot                    // They're namesakes, and their group has been settled.
+  | rotation(Rotation)     // In a district, the drawn order's last name is just above its first.
 
 // A district's number, and how many names are moved from the top to the bottom for it.
 pub data Rotation { district: Int, moved: Size }
@@ -115,11 +115,8 @@ pub spec fn Pair.is_justified(self, alphabet: Alphabet, is_settled: Bool) -> Boo
     :surname(position) => is_decided_at(alphabet, @above.surname_key, @below.surname_key, position)
     :given_names(position) =>
       surnames_tie and is_decided_at(alphabet, @above.given_key, @below.given_key, position)
-    :unresolved => surnames_tie
-      and @above.given_key == @below.given_key
-      and @above.index < @below.index
-      and not is_settled
-    :lot => surnames_tie and @above.given_key == @below.given_key and is_settled
+    :unresolved => are_namesakes(@above, @below) and @above.index < @below.index and not is_settled
+    :lot => are_namesakes(@above, @below) and is_settled
     :rotation(_) => false
   }
 }
@@ -133,11 +130,9 @@ spec fn Pair.bears_out(self, reason: Reason, alphabet: Alphabet, is_settled: Boo
       surnames_tie and difference.is_true_of(@above.given_key, @below.given_key, alphabet)
     :no_given_names =>
       surnames_tie and @above.given_key.parts.is_empty() and not @below.given_key.parts.is_empty()
-    :order_of_entry => surnames_tie
-      and @above.given_key == @below.given_key
-      and @above.index < @below.index
-      and not is_settled
-    :lot => surnames_tie and @above.given_key == @below.given_key and is_settled
+    :order_of_entry =>
+      are_namesakes(@above, @below) and @above.index < @below.index and not is_settled
+    :lot => are_namesakes(@above, @below) and is_settled
     :rotation(_) => false
   }
 }

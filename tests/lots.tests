@@ -1,4 +1,4 @@
-// Settling full ties by lot.
+// Settling groups of namesakes by lot.
 
 import ballotorder { Alphabet, Ballot }
 import ./draw { draw }

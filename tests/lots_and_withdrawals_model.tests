@@ -7,7 +7,7 @@ import ./helpers { FewNames, ballot_of }
 
 fn names_of(entry: Entry) -> Text { "{entry.surname_key}, {entry.given_key}" }
 
-// Returns the index of everyone whose names tie with this candidate's, from the top down.
+// Returns the index of this candidate and of each of their namesakes, from the top down.
 fn namesakes(entries: [Entry], of: Entry) -> List<Int> {
   entries.filter(entry => names_of(entry) == names_of(of)).map(entry => Int(entry.index))
 }
@@ -116,10 +116,10 @@ fn expect_same(ballot: Ballot, model: Model) {
   expect ballot.unsettled_groups().map(group => group.map(entry => Int(entry.index)))
     == model.groups()
   for pair in ballot.pairs() {
-    is_tie = names_of(pair.above) == names_of(pair.below)
+    are_namesakes = names_of(pair.above) == names_of(pair.below)
     is_settled = model.settled.has(names_of(pair.above))
-    expect (pair.decision is :lot) == (is_tie and is_settled)
-    expect (pair.decision is :unresolved) == (is_tie and not is_settled)
+    expect (pair.decision is :lot) == (are_namesakes and is_settled)
+    expect (pair.decision is :unresolved) == (are_namesakes and not is_settled)
   }
 }
 
