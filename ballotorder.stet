@@ -24,7 +24,6 @@ import ./src/district
 import ./src/entry
 import ./src/key
 import ./src/lookups
-import ./src/lot
 import ./src/pair
 
 // What goes in.
@@ -51,7 +50,7 @@ pub type NameError = lookups.NameError
 pub type Field = lookups.Field
 pub type KeyError = key.KeyError
 pub type TwoKeys = key.TwoKeys
-pub type LotError = lot.LotError
+pub type LotError = ballot.LotError
 pub type RotationError = contest.RotationError
 pub type UnknownDistrict = contest.UnknownDistrict
 pub type WithdrawalError = ballot.WithdrawalError

@@ -1,12 +1,11 @@
 // The candidates in ballot order.
 
-part groups, withdrawal
+part groups, lot, withdrawal
 
 import ./alphabet { Alphabet }
 import ./comparison { key_is_before, keys_are_totally_ordered, precedes }
 import ./entry { Candidate, Entry, are_namesakes, has_index }
 import ./lookups { NameError, has_looked_up_keys, has_usable_names }
-import ./lot { LotError, in_order_drawn, is_repeated }
 import ./name_list { NameList }
 import ./numbering { number_of }
 import ./pair { Pair }

@@ -94,7 +94,7 @@ fn Pair.reason(self) -> Reason {
   // `Ballot.pairs` claims that each pair is justified, so no false reason is ever read out.
   claim every alphabet: Alphabet {
     every is_settled: Bool {
-      if @is_justified(alphabet, is_settled) { @bears_out(result, alphabet, is_settled) }
+      if @is_justified(alphabet, is_settled) { result.is_true_of(self, alphabet, is_settled) }
     }
   }
 
@@ -121,18 +121,21 @@ pub spec fn Pair.is_justified(self, alphabet: Alphabet, is_settled: Bool) -> Boo
   }
 }
 
-// Whether all that the reason says about these two candidates is true.
-spec fn Pair.bears_out(self, reason: Reason, alphabet: Alphabet, is_settled: Bool) -> Bool {
-  surnames_tie = @above.surname_key == @below.surname_key
-  match reason {
-    :surnames(difference) => difference.is_true_of(@above.surname_key, @below.surname_key, alphabet)
+// Whether all that the reason says about the pair is true.
+spec fn Reason.is_true_of(self, pair: Pair, alphabet: Alphabet, is_settled: Bool) -> Bool {
+  surnames_tie = pair.above.surname_key == pair.below.surname_key
+  match self {
+    :surnames(difference) =>
+      difference.is_true_of(pair.above.surname_key, pair.below.surname_key, alphabet)
     :given_names(difference) =>
-      surnames_tie and difference.is_true_of(@above.given_key, @below.given_key, alphabet)
-    :no_given_names =>
-      surnames_tie and @above.given_key.parts.is_empty() and not @below.given_key.parts.is_empty()
-    :order_of_entry =>
-      are_namesakes(@above, @below) and @above.index < @below.index and not is_settled
-    :lot => are_namesakes(@above, @below) and is_settled
+      surnames_tie and difference.is_true_of(pair.above.given_key, pair.below.given_key, alphabet)
+    :no_given_names => surnames_tie
+      and pair.above.given_key.parts.is_empty()
+      and not pair.below.given_key.parts.is_empty()
+    :order_of_entry => are_namesakes(pair.above, pair.below)
+      and pair.above.index < pair.below.index
+      and not is_settled
+    :lot => are_namesakes(pair.above, pair.below) and is_settled
     :rotation(_) => false
   }
 }

@@ -54,24 +54,25 @@ fn Model.withdraw(edit self, index: Int) -> Outcome {
 }
 
 // Whether a refusal names a fault that's really there.
-fn Model.bears_out(self, problem: LotError, lot: [Int]) -> Bool {
-  if lot.first_where(index => @withdrawn.any(entry => entry.index == index)) is some(index) {
+fn is_true_of(problem: LotError, model: Model, lot: [Int]) -> Bool {
+  if lot.first_where(index => model.withdrawn.any(entry => entry.index == index)) is some(index) {
     return problem == :withdrawn(index)
   }
 
   first = lot.first() else return problem == :empty
-  member = @entries.first_where(entry => entry.index == first)
+  member = model.entries.first_where(entry => entry.index == first)
     else return problem == :no_such_candidate(first)
 
-  group = namesakes(@entries, member)
+  group = namesakes(model.entries, member)
   match problem {
     :empty | :withdrawn(_) => false
-    :no_such_candidate(index) => lot.has(index) and not @entries.any(entry => entry.index == index)
+    :no_such_candidate(index) =>
+      lot.has(index) and not model.entries.any(entry => entry.index == index)
     :in_no_group(index) => group == [index]
     :not_in_group(index) => lot.has(index) and not group.has(index)
     :repeated(index) => lot.count(each => each == index) > 1
     :missing(index) => group.has(index) and not lot.has(index)
-    :already_settled(index) => index == first and @settled.has(names_of(member))
+    :already_settled(index) => index == first and model.settled.has(names_of(member))
   }
 }
 
@@ -100,7 +101,7 @@ fn settle_both(edit ballot: Ballot, edit model: Model, lot: [Int]) {
   var was_accepted = true
   ballot.settle(lot) catch problem {
     was_accepted = false
-    expect model.bears_out(problem, lot)
+    expect is_true_of(problem, model, lot)
   }
 
   expect was_accepted == is_good
