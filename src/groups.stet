@@ -36,6 +36,32 @@ pub fn Ballot.unsettled_groups(self) -> List<List<Entry>> {
   groups
 }
 
+// Returns the places, start..end, of the candidate who has this index and all their namesakes.
+fn Ballot.places_of_namesakes(self, index: Int) -> (Size, Size) {
+  proved require has_index(@entries, index)
+
+  claim result.0 < result.1 <= @entries.size and @are_places_of_namesakes(result.0, result.1)
+  claim has_index(@entries[result.0..result.1], index)
+
+  place = @entries.find_where(entry => entry.index == index)
+    else panic("the caller has checked that this candidate is on the ballot")
+  (@start_of_namesakes(place), @end_of_namesakes(place))
+}
+
+// Returns the topmost place of the candidate at this place and all their namesakes.
+fn Ballot.start_of_namesakes(self, place: Size) -> Size {
+  require place < @entries.size
+
+  claim result <= place
+  claim every i in 0..=place { are_namesakes(@entries[i], @entries[place]) == (i >= result) }
+
+  for above in reverse 0..place {
+    if not @entries[above].is_namesake_of(@entries[place]) { return above + 1 }
+  }
+
+  0
+}
+
 // Returns the place just below the candidate at this place and all their namesakes.
 fn Ballot.end_of_namesakes(self, place: Size) -> Size {
   require place < @entries.size
@@ -55,6 +81,11 @@ fn Ballot.end_of_namesakes(self, place: Size) -> Size {
 // Whether the candidates at these two places are namesakes.
 spec fn Ballot.are_namesakes_at(self, a: Int, b: Int) -> Bool {
   0 <= a < @entries.size and 0 <= b < @entries.size and are_namesakes(@entries[a], @entries[b])
+}
+
+// Whether start..end are the places of the candidate at `start` and all their namesakes.
+spec fn Ballot.are_places_of_namesakes(self, start: Int, end: Int) -> Bool {
+  every place in 0..@entries.size { @are_namesakes_at(place, start) == (start <= place < end) }
 }
 
 // The candidate at this place and all their namesakes, from the top down.

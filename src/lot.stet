@@ -34,6 +34,9 @@ LotError is Shown {
 
 // Enters the lot for one group: the `index` of each of its members, in the order drawn. They take
 // the group's places in that order. A lot that's refused changes nothing.
+//
+// The order of the refusals is a rule, which NOTES.md gives, since it decides which of several
+// faults is named. `:already_settled` is last, so it always means a good lot that came too late.
 pub fn Ballot.settle(edit self, lot: [Int]) fails LotError {
   spec before = old self
 
@@ -43,6 +46,10 @@ pub fn Ballot.settle(edit self, lot: [Int]) fails LotError {
 
   claim if fails problem { identical(self, before) and problem.is_true_of(before, lot) }
   claim if any index in lot { has_index(before.withdrawn, index) } { fails :withdrawn(_) }
+  claim if fails :already_settled(_) {
+    any place in 0..before.entries.size { before.is_lot_for(place, lot) }
+  }
+
   claim @alphabet == before.alphabet and is_permutation(@entries, before.entries)
   claim @withdrawn == before.withdrawn
   claim if succeeds {
@@ -62,31 +69,68 @@ pub fn Ballot.settle(edit self, lot: [Int]) fails LotError {
     }
   }
 
+  first = @screen_lot(lot)
+  (start, end) = @places_of_namesakes(first)
+  if end - start < 2 { fail :in_no_group(first) }
+  drawn = in_order_drawn(@entries[start..end], lot)
+  if @is_settled[start] { fail :already_settled(first) }
+  @fill_places(start, end, drawn)
+
+  prove start + lot.size <= @entries.size
+  prove before.is_unsettled(start) and before.is_lot_for(start, lot)
+  prove every i, index in lot { @entries[start + i].index == index }
+}
+
+// Returns a lot's first candidate, if it has one and everyone in it is on the ballot.
+fn Ballot.screen_lot(self, lot: [Int]) -> Int fails LotError {
+  claim succeeds == (lot.size > 0 and every index in lot { has_index(@entries, index) })
+  claim if succeeds { result == lot[0] }
+  claim if fails problem {
+    problem.is_true_of(self, lot) and problem is not :already_settled(_)
+  }
+
+  claim if any index in lot { has_index(@withdrawn, index) } { fails :withdrawn(_) }
+
+  prove every index in lot {
+    @was_entered(index) == (has_index(@entries, index) or has_index(@withdrawn, index))
+  } by {
+    everyone_is_accounted_for(self, index)
+  }
+
   first = lot.first() else fail :empty
   if lot.first_where(index => @has_withdrawn(index)) is some(index) { fail :withdrawn(index) }
   if lot.first_where(index => not (0 <= index < @count_entered())) is some(index) {
     fail :no_such_candidate(index)
   }
 
-  proof everyone_is_accounted_for(self, first)
-  member = @entries.first_where(entry => entry.index == first) else panic("everyone is entered")
-  start = @entries.find_where(entry => entry.is_namesake_of(member)) else panic("they tie")
-  end = @end_of_namesakes(start)
-  prove every i in 0..@entries.size { @are_namesakes_at(i, start) == (start <= i < end) }
-  prove @entries[start..end].all_distinct(entry => entry.index)
-  if end - start < 2 { fail :in_no_group(first) }
+  first
+}
 
-  drawn = in_order_drawn(@entries[start..end], lot)
-  if @is_settled[start] { fail :already_settled(first) }
+// Puts a group's members in its places, start..end, in the order drawn, and marks them as settled.
+fn Ballot.fill_places(edit self, start: Size, end: Size, drawn: [Entry]) {
+  require start < end <= @entries.size
+  proved require @are_places_of_namesakes(start, end)
+  proved require is_permutation(drawn, @entries[start..end])
 
-  prove before.is_unsettled(start) and before.is_lot_for(start, lot)
-  prove drawn.size == end - start
-  prove every entry in drawn { are_namesakes(entry, @entries[start]) }
+  spec before = old self
+
+  claim @alphabet == before.alphabet and @withdrawn == before.withdrawn
+  claim is_permutation(@entries, before.entries) and drawn.size == end - start
+  claim every i, entry in drawn { @entries[start + i] == entry }
+  claim every place, entry in before.entries {
+    if start <= place < end {
+      @is_settled[place] and are_namesakes(@entries[place], entry)
+    } else {
+      @entries[place] == entry and @is_settled[place] == before.is_settled[place]
+    }
+  }
+
   @entries.replace_range(start, end, drawn)
   @is_settled[start..end].fill(true)
-  prove every i, index in lot { @entries[start + i].index == index }
 
   // Each place has the same names as before, so the ballot is still in order.
+  prove drawn.size == end - start
+  prove every entry in drawn { are_namesakes(entry, before.entries[start]) }
   prove @entries.size == before.entries.size
   prove every i, entry in @entries { are_namesakes(entry, before.entries[i]) }
   prove every j in 0..@entries.size {
