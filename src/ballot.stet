@@ -91,9 +91,11 @@ pub fn Ballot.new<E>(
 
   var surnames = NameList(:surname), given = NameList(:given_names)
   for index, candidate in candidates {
+    // The lists keep their fields, which decide whether a name may be left blank.
+    invariant surnames.field == :surname and given.field == :given_names
+
     // Each list has a name for every candidate so far, with the key that its own lookup gives.
     invariant surnames.names.size == index and given.names.size == index
-    invariant surnames.field == :surname and given.field == :given_names
     invariant every i in 0..index {
       has_usable_names(candidates[i], surname_lookup, given_lookup)
     }

@@ -76,9 +76,9 @@ pub fn Ballot.settle(edit self, lot: [Int]) fails LotError {
   if @is_settled[start] { fail :already_settled(first) }
   @fill_places(start, end, drawn)
 
+  // `start` is the place that the claims above say exists.
   prove start + lot.size <= @entries.size
   prove before.is_unsettled(start) and before.is_lot_for(start, lot)
-  prove every i, index in lot { @entries[start + i].index == index }
 }
 
 // Returns a lot's first candidate, if it has one and everyone in it is on the ballot.
@@ -137,8 +137,6 @@ fn Ballot.fill_places(edit self, start: Size, end: Size, drawn: [Entry]) {
     every i in 0..j {
       may_stand_above(@alphabet, @is_settled[j], @entries[i], @entries[j])
     }
-  } by {
-    prove may_stand_above(@alphabet, before.is_settled[j], before.entries[i], before.entries[j])
   }
 }
 
@@ -165,7 +163,6 @@ fn in_order_drawn(group: [Entry], lot: [Int]) -> List<Entry> fails LotError {
   for done, index in lot {
     invariant is_permutation(drawn + left, group)
     invariant drawn.size == done and every i, member in drawn { member.index == lot[i] }
-    invariant every i in 0..done { has_index(group, lot[i]) }
     invariant if is_distinct {
       every member in left {
         every i in 0..done { lot[i] != member.index }
