@@ -24,7 +24,10 @@ internal fn escaped(name: Str) -> Text { error.printable(name, Int.max_value()) 
 pub data Entry { index: Size, candidate: Candidate, surname_key: Key, given_key: Key }
 
 // Names a candidate so that they can be told from a namesake.
-internal fn Entry.numbered_name(self) -> Text { "{@candidate} (candidate {number_of(@index)})" }
+internal fn Entry.numbered_name(self) -> Text {
+  // A contest may have millions of sentences, and an Int prints faster than an i128.
+  "{@candidate} (candidate {Int(number_of(@index))})"
+}
 
 internal fn Entry.is_namesake_of(self, other: Entry) -> Bool {
   @surname_key == other.surname_key and @given_key == other.given_key

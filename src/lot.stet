@@ -107,7 +107,7 @@ fn Ballot.screen_lot(self, lot: [Int]) -> Int fails LotError {
 }
 
 // Puts a group's members in its places, start..end, in the order drawn, and marks them as settled.
-fn Ballot.fill_places(edit self, start: Size, end: Size, drawn: [Entry]) {
+fn Ballot.fill_places(edit self, start: Size, end: Size, take drawn: List<Entry>) {
   require start < end <= @entries.size
   proved require @are_places_of_namesakes(start, end)
   proved require is_permutation(drawn, @entries[start..end])
@@ -115,8 +115,8 @@ fn Ballot.fill_places(edit self, start: Size, end: Size, drawn: [Entry]) {
   spec before = old self
 
   claim @alphabet == before.alphabet and @withdrawn == before.withdrawn
-  claim is_permutation(@entries, before.entries) and drawn.size == end - start
-  claim every i, entry in drawn { @entries[start + i] == entry }
+  claim is_permutation(@entries, before.entries) and (old drawn).size == end - start
+  claim every i, entry in old drawn { @entries[start + i] == entry }
   claim every place, entry in before.entries {
     if start <= place < end {
       @is_settled[place] and are_namesakes(@entries[place], entry)
@@ -125,12 +125,14 @@ fn Ballot.fill_places(edit self, start: Size, end: Size, drawn: [Entry]) {
     }
   }
 
+  // One namesake takes the place of another.
+  prove drawn.size == end - start
+  prove every entry in drawn { are_namesakes(entry, @entries[start]) }
+
   @entries.replace_range(start, end, drawn)
   @is_settled[start..end].fill(true)
 
   // Each place has the same names as before, so the ballot is still in order.
-  prove drawn.size == end - start
-  prove every entry in drawn { are_namesakes(entry, before.entries[start]) }
   prove @entries.size == before.entries.size
   prove every i, entry in @entries { are_namesakes(entry, before.entries[i]) }
   prove every j in 0..@entries.size {
