@@ -1,11 +1,45 @@
 # ballotorder
 
-A Stet package that orders the candidates on a ballot by an alphabet that was drawn at random. It
-says which letter decided between each two neighbors, so that the order can be explained at a public
-hearing, and it reports every tie. It also takes the result of drawing lots among candidates whose
-names both tie, rotates the ballot from district to district, and lets a candidate withdraw.
+Some election offices draw the letters of the alphabet in public, and list the candidates on the
+ballot in that alphabet's order. This Stet package does the ordering. It says which letter decided
+between each two neighbors, so that the order can be explained at a public hearing, and it reports
+every tie. It also takes the result of drawing lots, rotates the ballot from district to district,
+and lets a candidate withdraw.
 
-Add it to your program with `stet add PATH_TO_THIS_FOLDER elections/ballotorder`.
+## How names are ordered
+
+You give the package the draw, the candidates and two **lookups**, one for surnames and one for
+given names. A lookup is a function of yours that applies your local rules for accents, spaces and
+particles such as "de la". It turns a name into its **key**, which has only letters from A to Z, in
+either case, and a hyphen between parts. For example, it might turn Núñez into NUNEZ.
+
+1. Surnames are compared by their keys. At the first letter where two differ, the one whose letter
+   was drawn earlier goes above.
+2. Hyphenated names are compared part by part. A key that's a prefix of another comes first, and so
+   does a part. Under any draw, SMITH is above SMITH-JONES, which is above SMITHSON.
+3. Two surnames that have the same key are a **tie**. The tie is reported, and the given names are
+   then compared in the same way.
+4. Candidates whose surnames and given names both tie are **namesakes**, and together they form a
+   **group**. They stay in the order that you entered them until your office draws a **lot** for the
+   whole group.
+
+**Leaving out given names wins a place.** Under any draw, a Ward whose given names are blank goes
+above every Ward who has some. That isn't refused, since some people have only one name, so check
+that nobody's were left out by mistake.
+
+## Ordering a ballot
+
+From this folder, make a project next to it, and add the package to that project:
+
+```sh
+package=$PWD
+stet new ../election tool empty
+cd ../election
+stet add "$package" elections/ballotorder
+```
+
+Replace the new project's src/main.stet with the program below, and run it with `stet run`. It
+prints the lines that follow it. The other two programs on this page run in the same way.
 
 ```stet
 import elections/ballotorder { Alphabet, Ballot, Candidate }
@@ -39,18 +73,41 @@ Ana Martín is above Eva Martel: MARTIN and MARTEL first differ at letter 5, whe
 Eva Martel is above Inés Núñez: MARTEL and NUNEZ first differ at letter 1, where M was drawn before N.
 ```
 
-demo/main.stet is a longer example, with particles, hyphens and a tie. Its particles are de, de la,
-de las, de los, van, van de, van den and van der. It drops the longest that begins the surname, as
-whole words, and leaves a word after it. Case and stray spaces don't matter, but a word with an
-accent is never a particle.
+## Writing a lookup
+
+A lookup has to deal with everything in a name that isn't a letter from A to Z or a hyphen, or the
+name is refused. To treat a space as a break between parts, return a hyphen for it. A lookup may
+read a table, and it may fail, but it can't change the candidate list. If both lookups can fail,
+they need the same type of failure. All given names that aren't blank are looked up, even where no
+surnames tie, so a name that a lookup can't handle is found whoever else is running.
+
+**A lookup has to give one key for each name,** or it could hide a tie. If it gives another key for
+exactly the same text, the ballot is refused. Answers that differ only in case are one key, and
+surnames aren't checked against given names.
+
+demo/main.stet is a longer example, with particles, hyphens and a tie. Run it from this package's
+folder:
+
+```sh
+stet run demo/main.stet
+```
+
+Its particles are de, de la, de las, de los, van, van de, van den and van der. Its lookup drops the
+longest that begins the surname, as whole words, and leaves a word after it. Case and stray spaces
+don't matter, but a word with an accent is never a particle.
 
 **No list of particles suits every name, so an office has to bring its own.** This one files Văn
 Công as VANCONG, but as CONG if it's typed without accents, and it doesn't know "von" or "da".
 
-## Lots and rotation, step by step
+## Lots and rotation
 
-The top of a ballot wins votes, so an office may give each district a different name there. First it
-has to draw lots among any candidates whom the alphabet can't tell apart.
+The top of a ballot wins votes, so an office may give each district a different name there. A ballot
+that's rotated over districts is a **contest**. The lowest district gets the drawn order, lots
+included. Each next higher one gets the order of the one before, with its top name moved to the
+bottom. Every group needs its lot before the ballot can be rotated.
+
+**An index counts from 0, but whatever is printed counts candidates from 1.** Entries, lots,
+withdrawals and the fields of a refusal all identify a candidate by their `index` in your list.
 
 ```stet
 import elections/ballotorder { Alphabet, Ballot, Candidate, Contest }
@@ -111,8 +168,10 @@ Ann Lee is first in [19]
 ## When a candidate withdraws
 
 Don't enter the list again. Withdraw them from the ballot or, once it's rotated, from the contest.
-Everyone else keeps their number, and lots stand. The call gives back the entry that it took off, so
-read that out: an index counts from 0, and passing a candidate's number takes off the next one.
+Everyone else keeps their number, lots stand, and someone who's left with no namesake needs no lot.
+
+**Passing a candidate's number takes off the next one,** since an index counts from 0. The call
+gives back the entry that it took off, so read that out.
 
 ```stet
 import elections/ballotorder { Alphabet, Ballot, Candidate, Contest, Entry }
@@ -179,7 +238,7 @@ refused:
 - Rotating the original ballot again brings back anyone who withdrew from the contest. To change the
   districts, rotate the contest's own drawn order, as step 3 does with `contest.drawn`.
 
-## Using it
+## The calls
 
 | Call | What it does |
 |-|-|
@@ -200,130 +259,65 @@ refused:
 | `contest.withdraw(index)` | Takes a candidate out of the drawn order, and so off every district's ballot. It returns their entry, or fails, as `ballot.withdraw` does. |
 | `contest.withdrawn()` | The entries of those who have withdrawn, before the rotation or after it, in the order of your list. |
 
-A **lookup** turns a name into its key: letters from A to Z in either case, with `-` between parts.
-It has to deal with everything else, so to treat a space as a break between parts, return a hyphen
-for it. It may read a table, and it may fail, but it can't change the candidate list. If both
-lookups can fail, they need the same type of failure.
-
-A lookup has to give **one key for each name**, or it could hide a tie. If it gives another key for
-exactly the same text, the `NameError` has the `field`, the `name` and this candidate's `index`, and
-its `problem` is `:two_keys`, with the `first_index` that had the name, its `first_key` and the new
-`key`. Answers that differ only in case are one key. Surnames aren't checked against given names.
-
-A **decision** is `:surname(position)`, `:given_names(position)`, `:unresolved`, `:lot` or
+A pair's **decision** is `:surname(position)`, `:given_names(position)`, `:unresolved`, `:lot` or
 `:rotation(rotation)`. A position has a `part` and a `letter`, which count from 1 in the key, so the
-J of SMITH-JONES is part 2, letter 1.
+J of SMITH-JONES is part 2, letter 1. A group's pairs are `:unresolved` until its lot is entered.
+After that they're `:lot`, even if nobody moved, and are still ties.
 
-A **group** is all the candidates on the ballot, two or more, whose surnames and given names both
-tie. They're in the order that you gave them, and their pairs are `:unresolved`, until your office
-draws one lot for the whole group. After that their pairs are `:lot`, even if nobody moved, and are
-still ties. Someone whom withdrawals leave alone needs no lot.
+In a district, neighbors keep their decision, except where the drawn order's last name is just above
+its first. That pair's `rotation` has the `district`, and how many names were `moved`, not counting
+full turns.
 
-In a **contest**, the lowest district gets the drawn order, lots included. Each next higher one gets
-the order of the one before, with its top name moved to the bottom. Neighbors keep their decision,
-except where the drawn order's last name is just above its first. That pair's `rotation` has the
-`district`, and how many names were `moved`, not counting full turns.
-
-A key that's a prefix of another comes first, and so does a part. Under any draw, SMITH is above
-SMITH-JONES, which is above SMITHSON.
-
-**Leaving out given names wins a place.** Under any draw, a Ward whose given names are blank goes
-above every Ward who has some. That isn't refused, since some people have only one name, so check
-that nobody's were left out by mistake.
+A `NameError` has the candidate's `index`, the `field`, the `name`, the lookup's `spelling` and a
+`problem`. For a second key, that's `:two_keys`, with the `first_index` that had the name, its
+`first_key` and the new `key`.
 
 ## What's proved
 
-The package doesn't panic, unless a lookup does or memory runs out.
+- **The draw** is accepted exactly when it has each letter once, and nothing else but white space
+  and commas. Its order is kept.
+- **A new ballot** has every candidate once, unchanged, with the keys that the lookups gave, and
+  isn't refused if each name gets a valid key.
+- **The drawn order** follows the four rules at the top of this page. Each pair's decision is the
+  true one, and `ballot.ties()` has exactly the neighbors who tie. Entering first gains nothing,
+  except among namesakes who await their lot.
+- **A lot** is accepted exactly when it has each member of one unsettled group once, and nobody
+  else. They take the group's places in that order, and nobody else moves.
+- **A contest** is accepted exactly when it has a district, no district's number is repeated or
+  below 1, and no group is unsettled. Each district gets the rotation described above, and no
+  candidate on the ballot holds any place in two more districts than another does.
+- **A withdrawal** is accepted exactly when the candidate is on the ballot. It takes off only them,
+  gives back their entry and undoes no lot. Nobody passes anyone else in the drawn order, but **in a
+  district they can.**
+- **A refusal** names a fault that's really there, and changes nothing.
+- **The package doesn't panic,** unless a lookup does or memory runs out.
 
-### The draw and the names
-
-- A draw is accepted exactly when it has each letter once, and nothing else but white space and
-  commas. Its order is kept. A refusal names the first character that isn't allowed or, if there's
-  none, exactly the missing and repeated letters, from A to Z.
-- A new ballot has every candidate exactly once, unchanged, with the keys that the lookups gave. No
-  list is refused if the lookups give a valid key for each name.
-- A `NameError` has the first name that can't be used, what its lookup returned, and a fault that's
-  really there.
-
-### The drawn order
-
-- Candidates are ordered by surname, then by given names, and only then by their lot or, until it's
-  entered, by order of entry. Names compare part by part, by the drawn alphabet at the first
-  difference, and a prefix comes first.
-- Unless both of their names tie, two people are in the same order under the same draw, whoever was
-  entered first and whoever else is running.
-- Each pair's decision is the true one. Its position is the first where the keys differ, and there
-  the upper key has no letter, or one that was drawn earlier.
-- The reason that's chosen for a pair's sentence is true. Putting it into words is only tested.
-- `ballot.ties()` has exactly the neighbors whose surnames tie, and candidates who tie are never
-  separated by someone who doesn't.
-- Whatever the lookups answer, surnames that were entered with the same text tie. If the given names
-  were too, those candidates are in one group.
-
-### Lots
-
-- `unsettled_groups()` has exactly the groups whose lot hasn't been entered, from the top down.
-- A lot is accepted exactly when it has each member of one unsettled group once, and nobody else.
-  They take the group's places in that order, and no other place changes.
-- A refusal names a fault that's really there, and changes nothing. A lot that has a withdrawn
-  candidate is refused for that, whatever else is wrong with it.
-
-### Rotation
-
-- A contest is accepted exactly when it has a district, no district's number is repeated or below 1,
-  and no group is unsettled. A refusal names a real fault in the districts or, only if there's none,
-  the topmost unsettled group.
-- Each of the contest's districts has a ballot, and any other number is refused. That ballot is the
-  drawn order, with the top name moved to the bottom once for each district that has a lower number.
-- Every place is shared evenly: no candidate on the ballot holds it in two more districts than
-  another does, even after a withdrawal.
-- A district's pairs are its neighbors, and each is unchanged from the drawn order, with one
-  exception. Where the drawn order's last name is above its first, the decision is a rotation, with
-  the right district and the right number of names moved.
-- `first_places()` has exactly the districts where each candidate is at the top, in rising order.
-
-### Withdrawal
-
-- A withdrawal, from a ballot or a contest, is accepted exactly when the candidate is on the ballot.
-  A refusal has their index and the true reason, and changes nothing.
-- A withdrawal takes off that one candidate, and gives back their entry. The others keep their
-  names, their indexes and their lots, and nobody needs a lot who didn't before. A contest keeps
-  its districts.
-- Nobody passes anyone else in the drawn order. **In a district they can,** since those who remain
-  are rotated afresh.
-- Every candidate is either on the ballot or in `ballot.withdrawn`, once, and the withdrawn are in
-  the order of your list.
-
-### Where the proofs stop
-
-What's said above of a new ballot and of a `NameError` is proved for lookups that always give the
-same answer, or always fail, for the same name (proved.stet). Those are never refused for a second
-key. Even for other lookups, it's proved that everyone is on the ballot once, that the same text has
-the same key, and that nothing panics (tests/importer/any_lookup.stet). The rest is proved for any keys, wherever
-they came from.
+What's said of a new ballot, and of refusing a name, is proved for lookups that always give the same
+answer, or always fail, for the same name (proved.stet). For any lookup at all, it's proved that
+everyone is on the ballot once, that the same text has the same key, and that nothing panics
+(tests/importer/any_lookup.stet). The rest is proved for any keys.
 
 No proof can say whether a lookup follows your local rules, what's in a `NameError` that a lookup
 makes for itself, or whether a lot was fairly drawn.
 
 ## What's only tested
 
-- The words of sentences and error messages, including the candidates' numbers in them. Whole
-  sentences are compared with a plain model, as are the order, the decisions and the ties, for
-  generated lists and for every two short names made of A, Z and hyphens. Series of lots,
-  withdrawals and rotations are compared with a model too.
-- Entering the same people and districts in another order, with the same people drawn in each lot,
-  gives every district the same ballot. Each step of that is proved above, but not the whole.
-- `contest.ties()` are the drawn order's ties, and `contest.withdrawn()` its withdrawn.
-- Which fault a refusal names, if a lot or a list of districts has several, except as said above.
-- A control character or a direction mark in a name is never printed raw.
-- Each lookup is called once for each candidate, except for blank given names, and never after a
-  failure. A lookup's own failure reaches you unchanged.
-- A lookup that changes its answers is refused as soon as a name gets a second key, with the right
-  name, keys and candidates. Otherwise the ballot is in the order of the answers that it gave.
-- The examples above print what's shown, and the compiler refuses a lookup that edits the list, or
-  a pair that doesn't come from a ballot.
-- The longer example's rule for particles, which is compared with a plain model.
-- 200,000 candidates are put in the right order. That takes under a second, but no test times it.
-  Then 1,000 of them withdraw, which takes about half a millisecond each.
-- 200 candidates are rotated over 30,000 districts. Reading every district's entries and pairs takes
-  under two seconds, but no test times it. Then half of the candidates withdraw.
+- The words of sentences and error messages are only tested, including the candidates' numbers and
+  the escaping of control characters and direction marks.
+- Tests check which fault is named when a lot or a list of districts has several.
+- Tests check that the order in which people and districts are entered changes no district's
+  ballot, if the same people are drawn in each lot. Each step of that is proved, but not the whole.
+- Tests check that a contest reports its drawn order's ties and withdrawals.
+- Tests check that each lookup is called once for each candidate, except for blank given names, and
+  never after a failure. They also check that its own failure reaches you unchanged, and that a
+  second key is refused at once, with the right name, keys and candidates.
+- The longer example's rule for particles is compared with a plain model. So are the package's
+  order, sentences, lots, withdrawals and rotation.
+- Scripts run the programs on this page, and check that the compiler refuses a lookup that edits the
+  list, or a pair that doesn't come from a ballot.
+- Scripts check large inputs, but don't time them. Ordering 200,000 candidates takes under a second,
+  and each withdrawal from them about half a millisecond. Reading the ballots of 200 candidates in
+  30,000 districts takes about two seconds.
+
+To check all of this, run `stet prove --thorough` and then `stet test --thorough --scripts` in this
+folder. `stet prove --list-claims` lists the claims in full.
