@@ -132,8 +132,9 @@ fn Ballot.fill_places(edit self, start: Size, end: Size, take drawn: List<Entry>
   @entries.replace_range(start, end, drawn)
   @is_settled[start..end].fill(true)
 
-  // Each place has the same names as before, so the ballot is still in order.
   prove @entries.size == before.entries.size
+
+  // Each place has the same names as before, so the ballot is still in order.
   prove every i, entry in @entries { are_namesakes(entry, before.entries[i]) }
   prove every j in 0..@entries.size {
     every i in 0..j {
